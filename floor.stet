@@ -22,16 +22,22 @@ const stakes: List<F64> = List.filled_by(stake_count, rank => 0.95 * (0.6).powi(
 const log_shares: List<F64> =
   List.filled_by(stake_count, rank => -F64((rank + 1) * (rank + 2)).ln())
 
-pub type Floor { pub readonly count: Size, pub readonly value: F64, log_wealth: [F64; stake_count] }
+pub type Floor {
+  pub readonly count: Size,
+  pub readonly total: F64,
+  pub readonly value: F64,
+  log_wealth: [F64; stake_count],
+}
 
 pub fn Floor.new() -> Floor {
-  Floor { count: 0, value: -1.0, log_wealth: [0.0; stake_count] }
+  Floor { count: 0, total: 0.0, value: -1.0, log_wealth: [0.0; stake_count] }
 }
 
 // Takes in a number from -1 to 1. log_risk is the natural logarithm of the chance that the bound is
 // ever too high, and has to be the same on every call.
 pub fn Floor.add(edit self, number: F64, log_risk: F64) {
   @count += 1
+  @total += number
   @value = -1.0
   for rank, stake in stakes {
     @log_wealth[rank] += (stake * number).log1p()

@@ -1,0 +1,73 @@
+// Each pair (a, b) says that a is clearly ahead of b.
+fn Standings.learn(edit self, clear: [(Size, Size)]) {
+  @settle((a, b) => {
+    Lead { cases: 9, mean: 0.5, low: if clear.has((a, b)) { 0.25 } else { 0.0 }, high: 1.0 }
+  })
+}
+
+fn settled(candidates: Size, places: Size, clear: [(Size, Size)]) -> Standings {
+  var standings = Standings.new(candidates, places)
+  standings.learn(clear)
+  standings
+}
+
+expect settled(3, 1, []).survivors() == [0, 1, 2]
+expect settled(2, 2, []).verdicts == [:won, :won]
+
+test "one clear rival drops a candidate from a race for one place" {
+  lead = Lead { cases: 9, mean: 0.5, low: 0.25, high: 1.0 }
+  evidence: List<Evidence> = [Evidence { ahead: 2, behind: 1, lead }]
+  expect settled(3, 1, [(2, 1)]).decisions
+    == [Decision { candidate: 1, verdict: :lost, rivals_needed: 1, evidence }]
+}
+
+test "it takes two rivals in a race for two places" {
+  expect settled(4, 2, [(0, 3)]).survivors() == [0, 1, 2, 3]
+  expect settled(4, 2, [(0, 3), (1, 3)]).verdicts == [none, none, none, :lost]
+}
+
+test "a candidate that's ahead of enough rivals wins early" {
+  expect settled(4, 2, [(0, 2), (0, 3)]).verdicts == [:won, none, none, none]
+}
+
+test "a rival that has already won doesn't fill a second place" {
+  var standings = settled(3, 2, [(0, 2)])
+  standings.learn([(0, 2), (0, 1)])
+  expect standings.verdicts == [:won, none, none]
+}
+
+test "a rival that has been dropped still counts against those behind it" {
+  expect settled(3, 1, [(0, 1), (1, 2)]).verdicts == [:won, :lost, :lost]
+}
+
+test "the last place isn't given while a loser has no rival to name" {
+  expect settled(3, 2, [(0, 2), (1, 0)]).verdicts == [:won, none, none]
+}
+
+test "bounds that contradict each other still leave a winner" {
+  expect settled(3, 1, [(0, 1), (1, 2), (2, 0)]).verdicts == [:lost, :lost, :won]
+}
+
+// The true order is 0, 1, 2, 3, with each rotation of it, and any of its six facts may be known.
+test "true bounds never lead to a wrong decision, and all of them settle the race" {
+  places = Size(each(1..=4))
+  shift = each(0..4)
+  order = List.filled_by(4, rank => Size((rank + shift) % 4))
+  facts = [(0, 1), (0, 2), (0, 3), (1, 2), (1, 3), (2, 3)].map(((a, b)) => (order[a], order[b]))
+  truth = List.filled_by(4, c => if order[..places].has(Size(c)) { Verdict.won } else { :lost })
+  for known in 0..64 {
+    var clear = List<(Size, Size)>()
+    for bit, fact in facts {
+      if ((known >> bit) & 1) == 1 { clear.push(fact) }
+    }
+
+    var standings = settled(4, places, clear)
+    for candidate, verdict in standings.verdicts {
+      expect verdict is none or verdict == truth[candidate]
+    }
+
+    standings.learn(facts)
+    expect standings.verdicts == truth.map(verdict => some(verdict))
+    expect standings.decisions.all(made => made.verdict == :won or not made.evidence.is_empty())
+  }
+}
