@@ -1,0 +1,89 @@
+// The trials that have been handed out, their scores, and the budget that limits them.
+
+// A request to run one candidate on one test case. Both are numbered from 0.
+pub data Trial { candidate: Size, case: Size }
+
+pub data Budget {
+  // The most trials to hand out, whether or not their scores come back.
+  trials: Size,
+  // How many test cases there are, if they can run out.
+  cases: Size? = none,
+}
+
+// Why a score wasn't taken.
+pub type Refusal = not_asked_for(Trial) | already_scored(Trial) | out_of_range(Trial, F64)
+
+pub Refusal is Shown {
+  fn text(self) -> Text {
+    match self {
+      :not_asked_for(trial) => "{name_of(trial)} wasn't asked for"
+      :already_scored(trial) => "{name_of(trial)} already has a score"
+      :out_of_range(trial, score) => "{name_of(trial)} scored {score}, outside the declared range"
+    }
+  }
+}
+
+fn name_of(trial: Trial) -> Text { "candidate {trial.candidate} on case {trial.case}" }
+
+pub type Ledger {
+  pub readonly budget: Budget,
+  pub readonly spent: Size,
+  // scores[candidate][case] exists once that trial is handed out, and is none until it's scored.
+  pub readonly scores: List<List<F64?>>,
+}
+
+pub fn Ledger.new(candidates: Size, budget: Budget) -> Ledger {
+  Ledger { budget, spent: 0, scores: List.filled(candidates, List<F64?>()) }
+}
+
+// The trial to hand out next, which is for the first of the runners that has been given the fewest.
+// A case is only begun if the budget covers it for every runner, since it's no use unless they all
+// complete it.
+pub fn Ledger.upcoming(self, runners: [Size]) -> Trial? {
+  candidate = try runners.min_by(runner => @scores[runner].size)
+  case = @scores[candidate].size
+  if @budget.cases is some(cases) and case >= cases { return none }
+  if runners.count(runner => @scores[runner].size == case) > @budget.trials - @spent { return none }
+  Trial { candidate, case }
+}
+
+// Hands out the upcoming trial, if there is one and its case comes before `end`.
+pub fn Ledger.hand_out(edit self, runners: [Size], end: Int) -> Trial? {
+  trial = try @upcoming(runners)
+  if trial.case >= end { return none }
+  @scores[trial.candidate].push(none)
+  @spent += 1
+  trial
+}
+
+pub fn Ledger.record(edit self, trial: Trial, score: F64) fails Refusal {
+  if trial.candidate >= @scores.size or trial.case >= @scores[trial.candidate].size {
+    fail :not_asked_for(trial)
+  }
+
+  if @scores[trial.candidate][trial.case] is not none { fail :already_scored(trial) }
+  @scores[trial.candidate][trial.case] = score
+}
+
+// Each runner's score on a case, or none unless they have all completed it.
+pub fn Ledger.scores_on(self, runners: [Size], case: Size) -> List<F64>? {
+  var found = List<F64>()
+  for runner in runners {
+    if case >= @scores[runner].size { return none }
+    found.push(try @scores[runner][case])
+  }
+
+  found
+}
+
+// The runners' trials that are handed out but not scored, from first_case on.
+pub fn Ledger.awaited(self, runners: [Size], first_case: Size) -> List<Trial> {
+  var found = List<Trial>()
+  for candidate in runners {
+    for case in first_case..@scores[candidate].size {
+      if @scores[candidate][case] is none { found.push(Trial { candidate, case }) }
+    }
+  }
+
+  found
+}
