@@ -1,0 +1,54 @@
+// What a caller declares before a race begins.
+
+import ./ledger { Budget }
+
+pub data Rules {
+  // The range that every score lies in. If lower scores are better, best_score is the lower one.
+  // A narrower range settles the race sooner.
+  worst_score: F64,
+  best_score: F64,
+  budget: Budget,
+  // How many of the candidates to pick.
+  winners: Size = 1,
+  // The chance that all of the race's bounds and decisions are right is at least this.
+  confidence: F64 = 0.95,
+  // How many cases may be under way. More keeps more workers busy, but may spend trials on a
+  // candidate that's about to be dropped.
+  cases_at_once: Size = 1,
+}
+
+// Why a race can't be held.
+pub type BadRules = winners | score_range | confidence | cases_at_once | repeated_name(Text)
+
+pub BadRules is Shown {
+  fn text(self) -> Text {
+    match self {
+      :winners => "winners must be from 1 to the number of candidates"
+      :score_range => "worst_score and best_score must differ by a finite amount"
+      :confidence => "confidence must be above 0 and below 1"
+      :cases_at_once => "cases_at_once must be at least 1"
+      :repeated_name(name) => "two candidates are named {name}"
+    }
+  }
+}
+
+pub fn Rules.check(self, names: [Text]) fails BadRules {
+  if not 1 <= @winners <= names.size { fail :winners }
+  if not @span().is_finite() or @span() == 0.0 { fail :score_range }
+  if not 0.0 < @confidence < 1.0 { fail :confidence }
+  if @cases_at_once == 0 { fail :cases_at_once }
+
+  // A report couldn't say which of the two it meant.
+  var seen = Set<Text>()
+  for name in names {
+    if seen.has(name) { fail :repeated_name(name) }
+    seen.add(name)
+  }
+}
+
+// This is negative if lower scores are better.
+pub fn Rules.span(self) -> F64 { @best_score - @worst_score }
+
+pub fn Rules.allows(self, score: F64) -> Bool {
+  @worst_score <= score <= @best_score or @best_score <= score <= @worst_score
+}
