@@ -1,3 +1,114 @@
 // Finds the best few of several noisy candidates, to a stated confidence, in few trials.
+//
+// A race asks for its surviving candidates to be run on case 0, then on case 1, and so on. Each
+// time that they have all completed a case, it updates the bounds on their paired differences, and
+// accepts or drops those that the bounds set apart.
+//
+// The confidence holds if the cases are independent draws from the workload that you care about. So
+// use the case's number as a seed, or as a position in a list that you've shuffled.
 
 pub module
+
+import ./leads
+import ./ledger
+import ./outcome
+import ./rules
+import ./standings
+
+pub type BadRules = rules.BadRules
+pub type Budget = ledger.Budget
+pub type Decision = standings.Decision
+pub type Evidence = standings.Evidence
+pub type Lead = leads.Lead
+pub type Outcome = outcome.Outcome
+pub type Refusal = ledger.Refusal
+pub type Rules = rules.Rules
+pub type State = outcome.State
+pub type Trial = ledger.Trial
+pub type Verdict = standings.Verdict
+
+pub type Race {
+  names: List<Text>,
+  rules: Rules,
+  ledger: ledger.Ledger,
+  leads: leads.Leads,
+  standings: standings.Standings,
+  // The bounds have taken in the cases 0..compared. They take them in order, since taking whichever
+  // finished first would favor the quick cases.
+  compared: Size,
+}
+
+// A candidate's number is its position in names.
+pub fn Race.new(names: [Text], rules: Rules) -> Race fails BadRules {
+  rules.check(names)
+  var race = Race {
+    names,
+    rules,
+    ledger: ledger.Ledger.new(names.size, rules.budget),
+    leads: leads.Leads.new(names.size, rules.span(), 1.0 - rules.confidence),
+    standings: standings.Standings.new(names.size, rules.winners),
+    compared: 0,
+  }
+
+  race.settle()  // If there's a place for everyone, no trial is needed.
+  race
+}
+
+// Hands out a trial to run, and charges it to the budget. Returns none if the race has ended, or
+// has to wait for the scores of pending trials.
+pub fn Race.next_trial(edit self) -> Trial? {
+  @ledger.hand_out(@standings.survivors(), @compared + @rules.cases_at_once)
+}
+
+// Takes the score of a trial that was handed out. Scores may come in any order. One that comes
+// after its candidate was accepted or dropped is taken, but has no effect.
+pub fn Race.report(edit self, trial: Trial, score: F64) fails Refusal {
+  if not @rules.allows(score) { fail :out_of_range(trial, score) }
+  @ledger.record(trial, score)
+  while @compare_next_case() { @settle() }
+}
+
+// The trials that were handed out and whose scores the race still needs. A trial can't be skipped,
+// as that could hide a candidate's bad cases. If one is lost, run it again.
+pub fn Race.pending(self) -> List<Trial> { @ledger.awaited(@standings.survivors(), @compared) }
+
+// The present bounds on how much better a candidate is than a rival. They stop changing once either
+// is accepted or dropped.
+pub fn Race.lead(self, candidate: Size, rival: Size) -> Lead {
+  require candidate < @names.size, rival < @names.size, candidate != rival
+
+  @leads.get(candidate, rival)
+}
+
+pub fn Race.state(self) -> State {
+  survivors = @standings.survivors()
+  if survivors.is_empty() { return :decided }
+  if not @pending().is_empty() or @ledger.upcoming(survivors) is not none { return :running }
+  if @ledger.budget.cases == @compared { :out_of_cases } else { :out_of_trials }
+}
+
+// This may be read at any time, and as often as you like, at no cost in confidence.
+pub fn Race.outcome(self) -> Outcome {
+  Outcome {
+    state: @state(),
+    names: @names,
+    winners: @standings.decisions.filter(decision => decision.verdict == :won),
+    losers: @standings.decisions.filter(decision => decision.verdict == :lost),
+    unresolved: @standings.survivors(),
+    trials: @ledger.spent,
+  }
+}
+
+// Returns false if some survivor has yet to complete the next case, or none is left.
+fn Race.compare_next_case(edit self) -> Bool {
+  survivors = @standings.survivors()
+  if survivors.is_empty() { return false }
+  scores = @ledger.scores_on(survivors, @compared) else return false
+  @leads.add_case(survivors, scores)
+  @compared += 1
+  true
+}
+
+fn Race.settle(edit self) {
+  @standings.settle((candidate, rival) => @leads.get(candidate, rival))
+}

@@ -1,0 +1,100 @@
+const three: List<Text> = ["a", "b", "c"]
+const usual = Rules { worst_score: 0.0, best_score: 1.0, budget: Budget { trials: 1000 } }
+
+// Runs a race in which each candidate always gets the same score.
+fn steady_race(rules: Rules, scores: [F64]) -> Race {
+  var race = Race.new(three, rules)
+  while race.next_trial() is some(trial) { race.report(trial, scores[trial.candidate]) }
+  race
+}
+
+fn Race.hand_out_all(edit self) -> List<Trial> {
+  var trials = List<Trial>()
+  while @next_trial() is some(trial) { trials.push(trial) }
+  trials
+}
+
+fn candidates(decisions: [Decision]) -> List<Size> { decisions.map(made => made.candidate) }
+
+expect Race.new([], usual) fails :winners
+
+// A lead of 1 is clear once n ln 1.95 > ln(2 * 6 / 0.05), at n = 9. A lead of 0.5 takes 15.
+test "a clear loser is dropped early, and the rest race on" {
+  result = steady_race(usual, [0.5, 0.0, 1.0]).outcome()
+  expect result.state == :decided and result.unresolved.is_empty()
+  expect candidates(result.winners) == [2] and candidates(result.losers) == [1, 0]
+  expect result.trials == 9 + 15 + 15
+
+  [evidence] = result.losers[0].evidence else panic("b should have one rival")
+  expect (evidence.ahead, evidence.behind, evidence.lead.cases) == (2, 1, 9)
+  expect 0.0 < evidence.lead.low < 1.0 and evidence.lead.high == 1.0
+}
+
+test "the lowest score wins if that's the best one" {
+  result = steady_race(Rules { ..usual, worst_score: 1.0, best_score: 0.0 }, [0.5, 0.0, 1.0])
+  expect candidates(result.outcome().winners) == [1]
+}
+
+test "winners needn't be told apart from each other" {
+  result = steady_race(Rules { ..usual, winners: 2 }, [1.0, 0.0, 1.0]).outcome()
+  expect result.state == :decided and candidates(result.winners) == [0, 2]
+}
+
+test "if there's a place for everyone, no trial is run" {
+  result = steady_race(Rules { ..usual, winners: 3 }, []).outcome()
+  expect result.state == :decided and result.winners.size == 3 and result.trials == 0
+}
+
+test "a leader isn't a winner when the budget ends one trial short" {
+  result = steady_race(Rules { ..usual, budget: Budget { trials: 38 } }, [0.5, 0.0, 1.0]).outcome()
+  expect result.state == :out_of_trials and result.trials == 37
+  expect result.winners.is_empty() and result.unresolved == [0, 2]
+}
+
+test "a race that's decided by its last trial or case is decided" {
+  rules = Rules { ..usual, budget: Budget { trials: 39, cases: 15 } }
+  expect steady_race(rules, [0.5, 0.0, 1.0]).state() == :decided
+}
+
+test "a budget that's too small for one case resolves nothing" {
+  result = steady_race(Rules { ..usual, budget: Budget { trials: Size(each(0, 2)) } }, []).outcome()
+  expect result.state == :out_of_trials and result.trials == 0 and result.unresolved == [0, 1, 2]
+}
+
+test "a tie for the last place stays unresolved, beside a sure winner" {
+  rules = Rules { ..usual, winners: 2, budget: Budget { trials: 1000, cases: 50 } }
+  result = steady_race(rules, [0.0, 1.0, 0.0]).outcome()
+  expect result.state == :out_of_cases and result.trials == 9 + 50 + 50
+  expect candidates(result.winners) == [1] and result.unresolved == [0, 2]
+}
+
+test "a case that finishes early waits for those before it" {
+  var race = Race.new(three, Rules { ..usual, cases_at_once: 2 })
+  trials = race.hand_out_all()
+  expect trials.size == 6
+  for trial in trials[1..] { race.report(trial, 0.5) }
+  expect race.next_trial() is none and race.state() == :running
+  expect race.pending() == [trials[0]] and race.lead(0, 1).cases == 0
+
+  race.report(trials[0], 1.0)
+  expect race.lead(0, 1).cases == 2 and race.lead(0, 1).mean == 0.25
+}
+
+test "a dropped candidate's trials are no longer pending, and its late scores have no effect" {
+  var race = Race.new(three, Rules { ..usual, cases_at_once: 10 })
+  trials = race.hand_out_all()
+  for trial in trials[..27] { race.report(trial, [0.5, 0.0, 1.0][trial.candidate]) }
+  expect race.pending() == [trials[27], trials[29]]
+
+  before = race.outcome()
+  race.report(trials[28], 1.0)
+  expect race.outcome() == before
+  expect race.hand_out_all().all(trial => trial.candidate != 1)
+}
+
+test "a score outside the range is refused, and its trial stays pending" {
+  var race = Race.new(three, usual)
+  trial = race.next_trial() else panic("a new race has a trial")
+  expect race.report(trial, each(1.5, -0.1, F64.nan())) fails :out_of_range(_, _)
+  expect race.pending() == [trial]
+}
