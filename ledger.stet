@@ -10,6 +10,13 @@ pub data Budget {
   cases: Size? = none,
 }
 
+// A smaller budget might not cover the trials that were already handed out.
+pub data BudgetLowered {}
+
+pub BudgetLowered is Shown {
+  fn text(self) -> Text { "a race's budget can't be lowered" }
+}
+
 // Why a score wasn't taken.
 pub type Refusal = not_asked_for(Trial) | already_scored(Trial) | out_of_range(Trial, F64)
 
@@ -34,6 +41,12 @@ pub type Ledger {
 
 pub fn Ledger.new(candidates: Size, budget: Budget) -> Ledger {
   Ledger { budget, spent: 0, scores: List.filled(candidates, List<F64?>()) }
+}
+
+pub fn Ledger.raise(edit self, budget: Budget) fails BudgetLowered {
+  has_fewer_cases = budget.cases is some(now) and not (@budget.cases is some(was) and was <= now)
+  if budget.trials < @budget.trials or has_fewer_cases { fail BudgetLowered {} }
+  @budget = budget
 }
 
 // The trial to hand out next, which is for the first of the runners that has been given the fewest.

@@ -17,6 +17,7 @@ import ./standings
 
 pub type BadRules = rules.BadRules
 pub type Budget = ledger.Budget
+pub type BudgetLowered = ledger.BudgetLowered
 pub type Decision = standings.Decision
 pub type Evidence = standings.Evidence
 pub type Lead = leads.Lead
@@ -71,6 +72,16 @@ pub fn Race.report(edit self, trial: Trial, score: F64) fails Refusal {
 // The trials that were handed out and whose scores the race still needs. A trial can't be skipped,
 // as that could hide a candidate's bad cases. If one is lost, run it again.
 pub fn Race.pending(self) -> List<Trial> { @ledger.awaited(@standings.survivors(), @compared) }
+
+// Runs one trial at a time until the race ends, starting with any that are pending. If measure
+// fails, its trial stays pending, so calling this again carries on from there.
+pub fn Race.run<E>(edit self, measure: fn(Trial) -> F64 fails E) fails E | Refusal {
+  while (@pending().first() else @next_trial()) is some(trial) { @report(trial, measure(trial)) }
+}
+
+// Replaces the budget with one that's at least as large, so that an unresolved race can go on.
+// Deciding to do that after seeing the outcome costs no confidence.
+pub fn Race.raise_budget(edit self, budget: Budget) fails BudgetLowered { @ledger.raise(budget) }
 
 // The present bounds on how much better a candidate is than a rival. They stop changing once either
 // is accepted or dropped.

@@ -98,3 +98,45 @@ test "a score outside the range is refused, and its trial stays pending" {
   expect race.report(trial, each(1.5, -0.1, F64.nan())) fails :out_of_range(_, _)
   expect race.pending() == [trial]
 }
+
+data Crashed {}
+
+test "run carries on from a trial that failed, without paying for it twice" {
+  scores = [0.5, 0.0, 1.0]
+  var race = Race.new(three, usual)
+  expect race.run(trial => {
+    if trial == Trial { candidate: 1, case: 4 } { fail Crashed {} }
+    scores[trial.candidate]
+  }) fails Crashed {}
+
+  expect race.pending() == [Trial { candidate: 1, case: 4 }] and race.state() == :running
+  race.run(trial => scores[trial.candidate])
+  expect race.outcome() == steady_race(usual, scores).outcome()
+}
+
+test "run stops at a score that's out of range" {
+  var race = Race.new(three, usual)
+  expect race.run(_ => 2.0) fails :out_of_range(Trial { candidate: 0, case: 0 }, _)
+}
+
+test "a race whose budget is raised ends as if it had had that budget all along" {
+  scores = [0.5, 0.0, 1.0]
+  budget = each(Budget { trials: 20 }, Budget { trials: 1000, cases: 12 })
+  var race = steady_race(Rules { ..usual, budget }, scores)
+  expect race.state() is :out_of_trials | :out_of_cases
+  race.raise_budget(usual.budget)
+  race.run(trial => scores[trial.candidate])
+  expect race.outcome() == steady_race(usual, scores).outcome()
+}
+
+test "a budget can't be lowered" {
+  (budget, lower) = each(
+    (Budget { trials: 9 }, Budget { trials: 8 }),
+    (Budget { trials: 9 }, Budget { trials: 99, cases: 99 }),
+    (Budget { trials: 9, cases: 3 }, Budget { trials: 9, cases: 2 }),
+  )
+
+  var race = Race.new(three, Rules { ..usual, budget })
+  expect race.raise_budget(lower) fails BudgetLowered {}
+  expect race.raise_budget(budget) succeeds
+}
