@@ -1,6 +1,6 @@
 // The result of a race, or of a race so far.
 
-import ./standings { Decision }
+import ./standings { Decision, Evidence }
 
 // Only :decided means that all of the winners are known.
 pub type State = running | decided | out_of_trials | out_of_cases
@@ -14,4 +14,38 @@ pub data Outcome {
   losers: List<Decision>,
   unresolved: List<Size>,
   trials: Size,  // How many were handed out.
+}
+
+// A report for people, with a line for each candidate and for each piece of evidence.
+pub Outcome is Shown {
+  fn text(self) -> Text {
+    var lines: List<Text> = ["{headline(@state)} after {@trials.with_noun("trial", "trials")}."]
+    for decision in @winners + @losers {
+      lines.push("{decision.verdict.name}: {@names[decision.candidate]}")
+      if decision.rivals_needed == 0 { lines.push("  every losing place was filled") }
+      for evidence in decision.evidence { lines.push("  {describe(evidence, @names)}") }
+    }
+
+    for candidate in @unresolved { lines.push("unresolved: {@names[candidate]}") }
+    lines.join("\n")
+  }
+}
+
+table headline(state: State) -> Str {
+  :running       => "Still running"
+  :decided       => "Decided"
+  :out_of_trials => "Not decided: the budget ran out"
+  :out_of_cases  => "Not decided: the cases ran out"
+}
+
+fn describe(evidence: Evidence, names: [Text]) -> Text {
+  lead = evidence.lead
+  "{names[evidence.ahead]} beats {names[evidence.behind]} by {rounded(lead.low)} to "
+    + "{rounded(lead.high)}, from {lead.cases.with_noun("case", "cases")}"
+}
+
+// Keeps at least three significant digits, so that a bound just above 0 doesn't read as 0.
+fn rounded(number: F64) -> Text {
+  exponent = number.abs().log10().floor().to_int(-9, 9) else return "{number}"
+  number.to_fixed(max(2 - exponent, 0))
 }

@@ -140,3 +140,26 @@ test "a budget can't be lowered" {
   expect race.raise_budget(lower) fails BudgetLowered {}
   expect race.raise_budget(budget) succeeds
 }
+
+test "a report names each rival and its bounds" {
+  expect "{steady_race(usual, [0.5, 0.0, 1.0]).outcome()}" == """
+    Decided after 39 trials.
+    won: c
+      every losing place was filled
+    lost: b
+      c beats b by 0.0620 to 1.00, from 9 cases
+    lost: a
+      c beats a by 0.0245 to 1.00, from 15 cases
+    """
+}
+
+test "a report says when the budget ran out" {
+  race = steady_race(Rules { ..usual, budget: Budget { trials: 30 } }, [0.5, 0.0, 1.0])
+  expect "{race.outcome()}" == """
+    Not decided: the budget ran out after 29 trials.
+    lost: b
+      c beats b by 0.0620 to 1.00, from 9 cases
+    unresolved: a
+    unresolved: c
+    """
+}
