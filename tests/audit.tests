@@ -1,0 +1,129 @@
+// Plays several workers that take trials and finish them in any order, and checks the race's rules
+// from the outside, with only the workers' own records.
+import race { Budget, Decision, Evidence, Outcome, Race, Rules, Trial }
+import random
+
+data Setup {
+  seed: u32,
+  candidates: Int where 2 <= it <= 5,
+  winners: u8,
+  workers: Int where 1 <= it <= 12,
+  cases_at_once: Int where 1 <= it <= 4,
+  trials_short: u8,
+  cases_short: u8?,
+  is_lowest_best: Bool,
+}
+
+// Generated numbers lean toward 0, so the budgets count down from sizes that settle most races.
+fn Setup.rules(self) -> Rules {
+  Rules {
+    worst_score: if @is_lowest_best { 10.0 } else { -10.0 },
+    best_score: if @is_lowest_best { -10.0 } else { 10.0 },
+    budget: Budget {
+      trials: 255 - Int(@trials_short),
+      cases: @cases_short.map(short => Size(63 - Int(short) / 4)),
+    },
+    winners: 1 + Int(@winners) % @candidates,
+    confidence: 0.8,
+    cases_at_once: @cases_at_once,
+  }
+}
+
+fn Setup.start(self) -> Race { Race.new(List.filled_by(@candidates, n => "c{n}"), @rules()) }
+
+// A level of the candidate's own, which may tie with another's, plus noise.
+fn Setup.score(self, trial: Trial) -> F64 {
+  var level = random.stream(@seed, trial.candidate)
+  var noise = random.stream(@seed, 10 + trial.case * 5 + trial.candidate)
+  F64(level.between(-2, 2)) * 4.0 + noise.float() * 4.0 - 2.0
+}
+
+// The bound that README.md describes, worked out afresh.
+fn plain_lower_bound(setup: Setup, leads: [F64]) -> F64 {
+  risk = 0.2 / F64(setup.candidates * (setup.candidates - 1))
+  var bound = -20.0, stake = 0.95
+  for rank in 1..=14 {
+    var wealth = risk / F64(rank * (rank + 1))
+    for lead in leads { wealth *= 1.0 + stake * lead / 20.0 }
+    bound = max(bound, 20.0 * wealth.ln() / stake / F64(leads.size))
+    stake *= 0.6
+  }
+
+  bound
+}
+
+fn audit_evidence(setup: Setup, scored: Map<Trial, F64>, evidence: Evidence) {
+  var leads = List<F64>()
+  for case in 0..evidence.lead.cases {
+    ahead = scored.get(Trial { candidate: evidence.ahead, case }) else panic("not completed")
+    behind = scored.get(Trial { candidate: evidence.behind, case }) else panic("not completed")
+    leads.push(if setup.is_lowest_best { behind - ahead } else { ahead - behind })
+  }
+
+  expect evidence.lead.low > 0.0
+  expect evidence.lead.low.is_near(plain_lower_bound(setup, leads), 1e-9)
+  expect evidence.lead.high.is_near(-plain_lower_bound(setup, leads.map(lead => -lead)), 1e-9)
+  expect evidence.lead.mean.is_near(leads.sum() / F64(leads.size), 1e-9)
+}
+
+// Checks the decisions that one score led to.
+fn audit_change(setup: Setup, scored: Map<Trial, F64>, before: Outcome, after: Outcome) {
+  expect after.winners[..before.winners.size] == before.winners
+  expect after.losers[..before.losers.size] == before.losers
+  for decision in after.winners[before.winners.size..] + after.losers[before.losers.size..] {
+    for evidence in decision.evidence {
+      subject = if decision.verdict == :won { evidence.ahead } else { evidence.behind }
+      expect subject == decision.candidate
+      audit_evidence(setup, scored, evidence)
+    }
+  }
+
+  for loser in after.losers[before.losers.size..] {
+    rivals = loser.evidence.map(evidence => evidence.ahead)
+    expect not rivals.is_empty()
+    expect Set.of(rivals + candidates(after.winners)).size >= setup.rules().winners
+  }
+}
+
+fn candidates(decisions: [Decision]) -> List<Size> { decisions.map(made => made.candidate) }
+
+test "workers that finish in any order see every rule kept" (setup: Setup) {
+  rules = setup.rules()
+  var race = setup.start(), rng = random.new(setup.seed)
+  var asked = Set<Trial>(), running = List<Trial>(), scored = Map<Trial, F64>()
+  loop {
+    before = race.outcome()
+    while running.size < setup.workers and race.next_trial() is some(trial) {
+      expect before.state == :running and before.unresolved.has(trial.candidate)
+      expect not asked.has(trial) and rules.budget.cases != trial.case
+      asked.add(trial)
+      running.push(trial)
+    }
+
+    needed = running.filter(trial => before.unresolved.has(trial.candidate))
+    expect Set.of(race.pending()) == Set.of(needed)
+    expect (race.state() == :running) == not needed.is_empty()
+    if running.is_empty() { break }
+
+    trial = running.swap_remove(rng.below(running.size))
+    scored[trial] = setup.score(trial)
+    race.report(trial, setup.score(trial))
+    audit_change(setup, scored, before, race.outcome())
+  }
+
+  result = race.outcome()
+  everyone = candidates(result.winners + result.losers) + result.unresolved
+  expect everyone.sorted() == List.filled_by(setup.candidates, n => Size(n))
+  expect result.trials == asked.size and result.trials <= rules.budget.trials
+  expect (result.state == :decided) == (result.winners.size == rules.winners)
+  expect (result.state == :decided) == result.unresolved.is_empty()
+  if result.state == :out_of_trials {
+    expect result.trials + result.unresolved.size > rules.budget.trials
+  }
+
+  // Workers can use more of the budget, but they can't change a decision.
+  var alone = setup.start()
+  alone.run(trial => setup.score(trial))
+  expect alone.outcome().winners[..result.winners.size] == result.winners
+  expect alone.outcome().losers[..result.losers.size] == result.losers
+}
