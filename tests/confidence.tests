@@ -1,0 +1,59 @@
+// Holds many races whose true means are known, and counts the mistakes. The seeds are fixed.
+import race { Budget, Race, Rules, Trial }
+import random
+
+const names: List<Text> = ["a", "b", "c"]
+const usual = Rules { worst_score: 0.0, best_score: 1.0, budget: Budget { trials: 600 } }
+
+fn coin(edit rng: random.Rng, chance: F64) -> F64 {
+  if rng.chance(chance) { 1.0 } else { 0.0 }
+}
+
+test "few races ever show a wrong bound, though they're checked after every trial" {
+  means = each([0.5, 0.5, 0.5], [0.7, 0.6, 0.1])
+  var rng = random.new(1), mistakes = 0
+  for _ in 0..200 {
+    var race = Race.new(names, Rules { ..usual, confidence: 0.8 }), is_wrong = false
+    while race.next_trial() is some(trial) {
+      race.report(trial, coin(edit rng, means[trial.candidate]))
+      for (a, b) in [(0, 1), (0, 2), (1, 2)] {
+        lead = race.lead(a, b)
+        if not lead.low <= means[a] - means[b] <= lead.high { is_wrong = true }
+      }
+    }
+
+    if is_wrong { mistakes += 1 }
+  }
+
+  expect mistakes <= 40
+}
+
+// a scores 1 on 19 cases in 20, so it nearly always looks best at first. But its mean is the
+// lowest.
+test "a candidate that's usually ahead but sometimes fails badly seldom wins" {
+  var rng = random.new(2), mistakes = 0
+  for _ in 0..200 {
+    var race = Race.new(names, usual)
+    race.run(trial => if trial.candidate == 0 { coin(edit rng, 0.95) } else { 0.951 })
+    if not race.outcome().winners.is_empty() { mistakes += 1 }
+  }
+
+  expect mistakes <= 10
+}
+
+// Hoeffding's bound for a fixed sample needs 2 ln(10 * 9 / 0.05) / 0.05^2 cases to show the gap
+// between the third and the fourth, which is 6,000 cases and 60,000 trials.
+test "the best three of ten are found in a thirtieth of a fixed design's trials" {
+  ten = List.filled_by(10, n => "c{n}")
+  for seed in 0..20 {
+    var race = Race.new(ten, Rules { ..usual, winners: 3, budget: Budget { trials: 2000 } })
+    race.run(trial => shared_difficulty_score(seed, trial))
+    expect race.outcome().winners.map(winner => winner.candidate).sorted() == [7, 8, 9]
+  }
+}
+
+fn shared_difficulty_score(seed: Int, trial: Trial) -> F64 {
+  var shared = random.stream(seed, trial.case * 11 + 10)
+  var own = random.stream(seed, trial.case * 11 + trial.candidate)
+  0.05 * F64(trial.candidate) + 0.4 * shared.float() + 0.1 * own.float()
+}
