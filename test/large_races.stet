@@ -1,0 +1,23 @@
+// Holds a wide race and a long one, with trials that cost next to nothing.
+import race { Budget, Outcome, Race, Rules }
+import random
+
+// Each candidate's mean is `step` above that of the one before it.
+fn hold(candidates: Size, winners: Size, step: F64) -> Outcome {
+  rules = Rules { worst_score: 0.0, best_score: 1.0, winners, budget: Budget { trials: 1_000_000 } }
+  var race = Race.new(List.filled_by(candidates, n => "c{n}"), rules), rng = random.new(1)
+  race.run(trial => step * F64(trial.candidate) + 0.1 * rng.float())
+  race.outcome()
+}
+
+fn main() {
+  wide = hold(200, 10, 0.004)
+  if wide.state != :decided or wide.winners.any(winner => winner.candidate < 190) {
+    panic("the wide race didn't find its best ten")
+  }
+
+  long = hold(2, 1, 0.0)
+  if long.state != :out_of_trials or long.trials != 1_000_000 or long.unresolved != [0, 1] {
+    panic("the long tie wasn't left unresolved")
+  }
+}
