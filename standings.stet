@@ -27,15 +27,38 @@ pub type Standings {
   // Oldest first.
   pub readonly decisions: List<Decision>,
 }
+  claim 1 <= @places <= @verdicts.size
+  claim tally(@verdicts, :won) <= @places and tally(@verdicts, :lost) <= @verdicts.size - @places
+  // While anyone still has to lose, a winning place is open.
+  claim tally(@verdicts, :won) < @places or tally(@verdicts, :lost) == @verdicts.size - @places
+  // Each verdict has one decision.
+  claim every made in @decisions {
+    made.candidate < @verdicts.size and @verdicts[made.candidate] == made.verdict
+  }
+  claim every candidate, verdict in @verdicts {
+    @decisions.count(made => made.candidate == candidate) == if verdict is none { 0 } else { 1 }
+  }
+  claim @decisions.count(made => made.verdict == :won) == tally(@verdicts, :won)
+  claim every made in @decisions { made.is_supported(@verdicts.size) }
 
 pub fn Standings.new(candidates: Size, places: Size) -> Standings {
   require 1 <= places <= candidates
+
+  claim result.places == places
+    and result.verdicts.size == candidates
+    and result.decisions.is_empty()
 
   Standings { places, verdicts: List<Verdict?>.filled(candidates, none), decisions: [] }
 }
 
 // The candidates that are still racing, in order.
 pub fn Standings.survivors(self) -> List<Size> {
+  claim every candidate in result { candidate < @verdicts.size and @verdicts[candidate] is none }
+  claim every candidate, verdict in @verdicts { verdict is not none or result.has(candidate) }
+  claim every j in 0..result.size {
+    every i in 0..j { result[i] < result[j] }
+  }
+
   var survivors = List<Size>()
   for candidate, verdict in @verdicts {
     if verdict is none { survivors.push(candidate) }
@@ -88,8 +111,16 @@ fn Standings.evidence_for(
   verdict: Verdict,
   lead: pure fn(Size, Size) -> Lead,
 ) -> List<Evidence> {
+  claim is_evidence_for(result, candidate, verdict, @verdicts.size)
+  claim every evidence in result {
+    @verdicts[evidence.rival(verdict)] != opposite(verdict)
+      and identical(evidence.lead, lead(evidence.ahead, evidence.behind))
+  }
+
   var found = List<Evidence>()
   for rival in 0..@verdicts.size {
+    invariant every earlier in found { earlier.rival(verdict) < rival }
+
     // That rival's place is no longer among the open ones, so it mustn't be counted twice.
     if rival == candidate or @verdicts[rival] == opposite(verdict) { continue }
     (ahead, behind) = if verdict == :won { (candidate, rival) } else { (rival, candidate) }
@@ -102,4 +133,39 @@ fn Standings.evidence_for(
 
 fn opposite(verdict: Verdict) -> Verdict {
   if verdict == :won { :lost } else { :won }
+}
+
+// The claims are written in terms of these definitions.
+
+pub spec fn tally(verdicts: [Verdict?], verdict: Verdict) -> Int {
+  verdicts.count(other => other == verdict)
+}
+
+// It names as many rivals as it needed, which for a loser is at least one.
+pub spec fn Decision.is_supported(self, candidates: Int) -> Bool {
+  is_evidence_for(@evidence, @candidate, @verdict, candidates)
+    and @evidence.size >= @rivals_needed
+    and (@verdict == :won or @rivals_needed >= 1)
+}
+
+// Each item sets the candidate apart from a different rival, in the verdict's direction.
+spec fn is_evidence_for(
+  items: [Evidence],
+  candidate: Int,
+  verdict: Verdict,
+  candidates: Int,
+) -> Bool {
+  (every item in items {
+    item.lead.low > 0.0
+      and item.ahead != item.behind
+      and item.rival(verdict) < candidates
+      and candidate == if verdict == :won { item.ahead } else { item.behind }
+  })
+    and every j in 0..items.size {
+      every i in 0..j { items[i].rival(verdict) < items[j].rival(verdict) }
+    }
+}
+
+spec fn Evidence.rival(self, verdict: Verdict) -> Int {
+  if verdict == :won { @behind } else { @ahead }
 }
