@@ -38,6 +38,10 @@ pub type Ledger {
   // scores[candidate][case] exists once that trial is handed out, and is none until it's scored.
   pub readonly scores: List<List<F64?>>,
 }
+  claim @spent == @scores.sum(row => row.size) and @spent <= @budget.trials
+  claim if @budget.cases is some(cases) {
+    every row in @scores { row.size <= cases }
+  }
 
 pub fn Ledger.new(candidates: Size, budget: Budget) -> Ledger {
   Ledger { budget, spent: 0, scores: List.filled(candidates, List<F64?>()) }
@@ -70,6 +74,9 @@ pub fn Ledger.hand_out(edit self, runners: [Size], end: Int) -> Trial? {
 }
 
 pub fn Ledger.record(edit self, trial: Trial, score: F64) fails Refusal {
+  claim succeeds == ((old self).was_asked(trial) and not (old self).is_scored(trial))
+  claim if fails { identical(self, old self) }
+
   if trial.candidate >= @scores.size or trial.case >= @scores[trial.candidate].size {
     fail :not_asked_for(trial)
   }
@@ -99,4 +106,14 @@ pub fn Ledger.awaited(self, runners: [Size], first_case: Size) -> List<Trial> {
   }
 
   found
+}
+
+// The claims are written in terms of these definitions.
+
+pub spec fn Ledger.was_asked(self, trial: Trial) -> Bool {
+  trial.candidate < @scores.size and trial.case < @scores[trial.candidate].size
+}
+
+pub spec fn Ledger.is_scored(self, trial: Trial) -> Bool {
+  @was_asked(trial) and @scores[trial.candidate][trial.case] is not none
 }

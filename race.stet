@@ -38,6 +38,14 @@ pub type Race {
   // finished first would favor the quick cases.
   compared: Size,
 }
+  claim @ledger.scores.size == @names.size and @standings.verdicts.size == @names.size
+  claim @standings.places == @rules.winners
+  // No decision is taken back, and no trial is forgotten.
+  claim every pub method {
+    is_start_of(old @standings.decisions, @standings.decisions) and every trial: Trial {
+      not (old @ledger).was_asked(trial) or @ledger.was_asked(trial)
+    }
+  }
 
 // A candidate's number is its position in names.
 pub fn Race.new(names: [Text], rules: Rules) -> Race fails BadRules {
@@ -58,12 +66,29 @@ pub fn Race.new(names: [Text], rules: Rules) -> Race fails BadRules {
 // Hands out a trial to run, and charges it to the budget. Returns none if the race has ended, or
 // has to wait for the scores of pending trials.
 pub fn Race.next_trial(edit self) -> Trial? {
+  claim if result is some(trial) {
+    (every made in @standings.decisions { made.candidate != trial.candidate })
+      and not (old @ledger).was_asked(trial)
+      and @ledger.was_asked(trial)
+      and @ledger.spent == old @ledger.spent + 1
+  } else {
+    identical(self, old self)
+  }
+
   @ledger.hand_out(@standings.survivors(), @compared + @rules.cases_at_once)
 }
 
 // Takes the score of a trial that was handed out. Scores may come in any order. One that comes
 // after its candidate was accepted or dropped is taken, but has no effect.
 pub fn Race.report(edit self, trial: Trial, score: F64) fails Refusal {
+  spec worst = (old @rules).worst_score
+  spec best = (old @rules).best_score
+  spec is_in_range = worst <= score <= best or best <= score <= worst
+
+  claim succeeds
+    == (is_in_range and (old @ledger).was_asked(trial) and not (old @ledger).is_scored(trial))
+  claim if succeeds { @ledger.is_scored(trial) } else { identical(self, old self) }
+
   if not @rules.allows(score) { fail :out_of_range(trial, score) }
   @ledger.record(trial, score)
   while @compare_next_case() { @settle() }
@@ -100,6 +125,20 @@ pub fn Race.state(self) -> State {
 
 // This may be read at any time, and as often as you like, at no cost in confidence.
 pub fn Race.outcome(self) -> Outcome {
+  claim every candidate in 0..@names.size {
+    result.winners.count(made => made.candidate == candidate)
+        + result.losers.count(made => made.candidate == candidate)
+        + result.unresolved.count(other => other == candidate)
+      == 1
+  }
+
+  claim every made in result.winners { made.verdict == :won and made.is_supported(@names.size) }
+  claim every made in result.losers { made.verdict == :lost and made.is_supported(@names.size) }
+  claim (result.state == :decided) == result.unresolved.is_empty()
+  claim if result.state == :decided { result.winners.size == @rules.winners }
+  claim result.winners.size <= @rules.winners
+  claim result.trials <= @ledger.budget.trials
+
   Outcome {
     state: @state(),
     names: @names,
@@ -122,4 +161,8 @@ fn Race.compare_next_case(edit self) -> Bool {
 
 fn Race.settle(edit self) {
   @standings.settle((candidate, rival) => @leads.get(candidate, rival))
+}
+
+spec fn is_start_of(earlier: [Decision], later: [Decision]) -> Bool {
+  earlier.size <= later.size and identical(later[..earlier.size], earlier)
 }
