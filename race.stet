@@ -139,6 +139,16 @@ pub fn Race.outcome(self) -> Outcome {
   claim result.winners.size <= @rules.winners
   claim result.trials <= @ledger.budget.trials
 
+  // Take any true verdicts. If no cited bound contradicts them, then neither does the outcome.
+  claim every truth: [Verdict] {
+    if standings.is_possible(truth, @names.size, @rules.winners)
+        and standings.cite_only_truths(result.winners, truth)
+        and standings.cite_only_truths(result.losers, truth) {
+      (every made in result.winners { truth[made.candidate] == :won })
+        and every made in result.losers { truth[made.candidate] == :lost }
+    }
+  }
+
   Outcome {
     state: @state(),
     names: @names,

@@ -1,5 +1,7 @@
 // Who has won, who has lost and who is still racing, with the evidence for each decision.
 
+part proofs/standings
+
 import ./leads { Lead }
 
 pub type Verdict = won | lost
@@ -40,6 +42,12 @@ pub type Standings {
   }
   claim @decisions.count(made => made.verdict == :won) == tally(@verdicts, :won)
   claim every made in @decisions { made.is_supported(@verdicts.size) }
+  // A verdict can only be wrong if some bound that was cited is wrong.
+  claim every truth: [Verdict] {
+    if is_possible(truth, @verdicts.size, @places) and cite_only_truths(@decisions, truth) {
+      agree_with(@verdicts, truth)
+    }
+  }
 
 pub fn Standings.new(candidates: Size, places: Size) -> Standings {
   require 1 <= places <= candidates
@@ -88,6 +96,16 @@ fn Standings.try_to_decide(
   rivals_needed = @open_places(opposite(verdict))
   evidence = @evidence_for(candidate, verdict, lead)
   if evidence.size < rivals_needed { return }
+  prove every truth: [Verdict] {
+    if is_possible(truth, @verdicts.size, @places)
+        and agree_with(@verdicts, truth)
+        and every item in evidence { item.fits(truth) } {
+      truth[candidate] == verdict
+    }
+  } by {
+    enough_rivals_settle_it(@verdicts, @places, candidate, verdict, evidence, truth)
+  }
+
   @verdicts[candidate] = verdict
   @decisions.push(Decision { candidate, verdict, rivals_needed, evidence })
 }
@@ -168,4 +186,25 @@ spec fn is_evidence_for(
 
 spec fn Evidence.rival(self, verdict: Verdict) -> Int {
   if verdict == :won { @behind } else { @ahead }
+}
+
+// Whether this could be the right verdict for each candidate.
+pub spec fn is_possible(truth: [Verdict], candidates: Int, places: Int) -> Bool {
+  truth.size == candidates and truth.count(verdict => verdict == :won) == places
+}
+
+// None of the decisions' bounds puts a true loser ahead of a true winner.
+pub spec fn cite_only_truths(decisions: [Decision], truth: [Verdict]) -> Bool {
+  every made in decisions {
+    every item in made.evidence { item.fits(truth) }
+  }
+}
+
+spec fn Evidence.fits(self, truth: [Verdict]) -> Bool {
+  not (truth.get(@ahead) == Verdict.lost and truth.get(@behind) == Verdict.won)
+}
+
+spec fn agree_with(verdicts: [Verdict?], truth: [Verdict]) -> Bool {
+  verdicts.size == truth.size
+    and every i, verdict in verdicts { verdict is none or verdict == truth[i] }
 }

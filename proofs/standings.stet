@@ -1,0 +1,66 @@
+// Why true bounds can't lead to a wrong verdict.
+
+part of standings
+
+// Suppose that a dropped candidate were a true winner. Then so would be all the rivals ahead of it.
+// With them, and those that have already won, there would be more winners than places. The same
+// goes for an accepted candidate that's a true loser.
+proof fn enough_rivals_settle_it(
+  verdicts: [Verdict?],
+  places: Int,
+  candidate: Int,
+  verdict: Verdict,
+  evidence: [Evidence],
+  truth: [Verdict],
+) {
+  spec other = opposite(verdict)
+  spec room = if other == :won { places } else { verdicts.size - places }
+
+  require is_possible(truth, verdicts.size, places), agree_with(verdicts, truth)
+  require 0 <= candidate < verdicts.size, verdicts[candidate] is none
+  require is_evidence_for(evidence, candidate, verdict, verdicts.size)
+  require every item in evidence { item.fits(truth) and verdicts[item.rival(verdict)] != other }
+  require evidence.size >= room - tally(verdicts, other)
+
+  claim truth[candidate] == verdict
+
+  if truth[candidate] == other {
+    prove truth.count(each => each == other) == room
+    rivals_take_places(
+      verdicts.with_item_at(candidate, some(other)),
+      truth,
+      other,
+      evidence.map(item => item.rival(verdict)),
+    )
+  }
+}
+
+// Those that have a verdict, and other candidates that deserve it, are no more than all who do.
+proof fn rivals_take_places(
+  verdicts: [Verdict?],
+  truth: [Verdict],
+  verdict: Verdict,
+  rivals: [Int],
+) {
+  require agree_with(verdicts, truth)
+  require every rival in rivals {
+    0 <= rival < truth.size and truth[rival] == verdict and verdicts[rival] != verdict
+  }
+
+  require every j in 0..rivals.size {
+    every i in 0..j { rivals[i] < rivals[j] }
+  }
+
+  claim tally(verdicts, verdict) + rivals.size <= truth.count(each => each == verdict)
+
+  decreases rivals.size
+
+  if rivals.last() is some(last) {
+    rivals_take_places(
+      verdicts.with_item_at(last, some(verdict)),
+      truth,
+      verdict,
+      rivals[..rivals.size - 1],
+    )
+  }
+}
