@@ -24,6 +24,8 @@ pub type Leads {
 
 // risk is the chance that any bound is ever wrong. It's split evenly among them.
 pub fn Leads.new(candidates: Size, span: F64, risk: F64) -> Leads {
+  claim every a: Size, b: Size { result.cases(a, b) == 0 }
+
   Leads {
     span,
     log_risk: (risk / (F64(candidates) * F64(candidates - 1))).ln(),
@@ -34,9 +36,26 @@ pub fn Leads.new(candidates: Size, span: F64, risk: F64) -> Leads {
 // Takes in one case, on which each of the runners got the score at the same position.
 pub fn Leads.add_case(edit self, runners: [Size], scores: [F64]) {
   require runners.size == scores.size
+  proved require every j in 0..runners.size {
+    every i in 0..j { runners[i] < runners[j] }
+  }
+
+  claim every a: Size, b: Size {
+    @cases(a, b) == (old self).cases(a, b) + Int(a != b and runners.has(a) and runners.has(b))
+  }
 
   for i, candidate in runners {
+    invariant every a: Size, b: Size {
+      @cases(a, b)
+        == (old self).cases(a, b) + Int(a != b and runners[..i].has(a) and runners.has(b))
+    }
+
+    spec before = self
     for j, rival in runners {
+      invariant every a: Size, b: Size {
+        @cases(a, b) == before.cases(a, b) + Int(a != b and a == candidate and runners[..j].has(b))
+      }
+
       if i != j {
         @floors[candidate][rival].add((scores[i] - scores[j]) / @span, @log_risk)
       }
@@ -45,6 +64,8 @@ pub fn Leads.add_case(edit self, runners: [Size], scores: [F64]) {
 }
 
 pub fn Leads.get(self, candidate: Size, rival: Size) -> Lead {
+  claim result.cases == @cases(candidate, rival)
+
   floor = @floors[candidate][rival]
   width = @span.abs()
   Lead {
@@ -53,4 +74,9 @@ pub fn Leads.get(self, candidate: Size, rival: Size) -> Lead {
     low: floor.value * width,
     high: -@floors[rival][candidate].value * width,
   }
+}
+
+// How many cases the bound on a's lead over b has taken in.
+pub spec fn Leads.cases(self, a: Size, b: Size) -> Int {
+  if a < @floors.size and b < @floors[a].size { @floors[a][b].count } else { 0 }
 }

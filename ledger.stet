@@ -87,6 +87,13 @@ pub fn Ledger.record(edit self, trial: Trial, score: F64) fails Refusal {
 
 // Each runner's score on a case, or none unless they have all completed it.
 pub fn Ledger.scores_on(self, runners: [Size], case: Size) -> List<F64>? {
+  claim (result is not none)
+    == every runner in runners { @is_scored(Trial { candidate: runner, case }) }
+  claim if result is some(scores) {
+    scores.size == runners.size
+      and every i, runner in runners { identical(@scores[runner][case], some(scores[i])) }
+  }
+
   var found = List<F64>()
   for runner in runners {
     if case >= @scores[runner].size { return none }
@@ -116,4 +123,11 @@ pub spec fn Ledger.was_asked(self, trial: Trial) -> Bool {
 
 pub spec fn Ledger.is_scored(self, trial: Trial) -> Bool {
   @was_asked(trial) and @scores[trial.candidate][trial.case] is not none
+}
+
+// Whether the candidate has a score for each of the cases 0..cases.
+pub spec fn Ledger.has_completed(self, candidate: Size, cases: Int) -> Bool {
+  candidate < @scores.size
+    and cases <= @scores[candidate].size
+    and every case in 0..cases { @scores[candidate][case] is not none }
 }

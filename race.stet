@@ -30,6 +30,7 @@ pub type Verdict = standings.Verdict
 
 pub type Race {
   names: List<Text>,
+  // Its budget is the first one. The ledger has the present one.
   rules: Rules,
   ledger: ledger.Ledger,
   leads: leads.Leads,
@@ -40,15 +41,33 @@ pub type Race {
 }
   claim @ledger.scores.size == @names.size and @standings.verdicts.size == @names.size
   claim @standings.places == @rules.winners
+  // No bound, present or cited, rests on a case that either candidate hasn't completed.
+  claim every candidate, verdict in @standings.verdicts {
+    verdict is not none or @ledger.has_completed(candidate, @compared)
+  }
+  claim every a in 0..@names.size {
+    every b in 0..@names.size {
+      @leads.cases(a, b) <= @compared and both_completed(@ledger, a, b, @leads.cases(a, b))
+    }
+  }
+  claim every made in @standings.decisions {
+    every item in made.evidence {
+      both_completed(@ledger, item.ahead, item.behind, item.lead.cases)
+    }
+  }
   // No decision is taken back, and no trial is forgotten.
   claim every pub method {
-    is_start_of(old @standings.decisions, @standings.decisions) and every trial: Trial {
+    standings.is_start_of(old @standings.decisions, @standings.decisions) and every trial: Trial {
       not (old @ledger).was_asked(trial) or @ledger.was_asked(trial)
     }
   }
 
 // A candidate's number is its position in names.
 pub fn Race.new(names: [Text], rules: Rules) -> Race fails BadRules {
+  claim if succeeds {
+    identical(result.rules, rules) and result.ledger.budget == rules.budget
+  }
+
   rules.check(names)
   var race = Race {
     names,
@@ -96,7 +115,15 @@ pub fn Race.report(edit self, trial: Trial, score: F64) fails Refusal {
 
 // The trials that were handed out and whose scores the race still needs. A trial can't be skipped,
 // as that could hide a candidate's bad cases. If one is lost, run it again.
-pub fn Race.pending(self) -> List<Trial> { @ledger.awaited(@standings.survivors(), @compared) }
+pub fn Race.pending(self) -> List<Trial> {
+  claim every trial in result {
+    @ledger.was_asked(trial)
+      and not @ledger.is_scored(trial)
+      and every made in @standings.decisions { made.candidate != trial.candidate }
+  }
+
+  @ledger.awaited(@standings.survivors(), @compared)
+}
 
 // Runs one trial at a time until the race ends, starting with any that are pending. If measure
 // fails, its trial stays pending, so calling this again carries on from there.
@@ -112,6 +139,8 @@ pub fn Race.raise_budget(edit self, budget: Budget) fails BudgetLowered { @ledge
 // is accepted or dropped.
 pub fn Race.lead(self, candidate: Size, rival: Size) -> Lead {
   require candidate < @names.size, rival < @names.size, candidate != rival
+
+  claim both_completed(@ledger, candidate, rival, result.cases)
 
   @leads.get(candidate, rival)
 }
@@ -138,6 +167,11 @@ pub fn Race.outcome(self) -> Outcome {
   claim if result.state == :decided { result.winners.size == @rules.winners }
   claim result.winners.size <= @rules.winners
   claim result.trials <= @ledger.budget.trials
+  claim every made in result.winners + result.losers {
+    every item in made.evidence {
+      both_completed(@ledger, item.ahead, item.behind, item.lead.cases)
+    }
+  }
 
   // Take any true verdicts. If no cited bound contradicts them, then neither does the outcome.
   claim every truth: [Verdict] {
@@ -173,6 +207,6 @@ fn Race.settle(edit self) {
   @standings.settle((candidate, rival) => @leads.get(candidate, rival))
 }
 
-spec fn is_start_of(earlier: [Decision], later: [Decision]) -> Bool {
-  earlier.size <= later.size and identical(later[..earlier.size], earlier)
+spec fn both_completed(trials: ledger.Ledger, a: Size, b: Size, cases: Int) -> Bool {
+  trials.has_completed(a, cases) and trials.has_completed(b, cases)
 }

@@ -77,12 +77,29 @@ pub fn Standings.survivors(self) -> List<Size> {
 
 // Makes every decision that the bounds allow. lead(a, b) is a's lead over b.
 pub fn Standings.settle(edit self, lead: pure fn(Size, Size) -> Lead) {
+  claim @places == old @places and @verdicts.size == old @verdicts.size
+  claim every i, verdict in old @verdicts { verdict is none or @verdicts[i] == verdict }
+  claim is_start_of(old @decisions, @decisions)
+  claim cite_from(old @decisions.size, @decisions, lead)
+
   // A decision lowers the number of rivals that others need, so it may allow more.
   loop {
+    invariant cite_from(old @decisions.size, @decisions, lead)
+
     decided = @decisions.size
-    for candidate in 0..@verdicts.size { @try_to_decide(candidate, :lost, lead) }
-    for candidate in 0..@verdicts.size { @try_to_decide(candidate, :won, lead) }
+    @sweep(:lost, lead)
+    @sweep(:won, lead)
     if @decisions.size == decided { return }
+  }
+}
+
+fn Standings.sweep(edit self, verdict: Verdict, lead: pure fn(Size, Size) -> Lead) {
+  claim is_start_of(old @decisions, @decisions) and cite_from(old @decisions.size, @decisions, lead)
+
+  for candidate in 0..@verdicts.size {
+    invariant cite_from(old @decisions.size, @decisions, lead)
+
+    @try_to_decide(candidate, verdict, lead)
   }
 }
 
@@ -157,6 +174,18 @@ fn opposite(verdict: Verdict) -> Verdict {
 
 pub spec fn tally(verdicts: [Verdict?], verdict: Verdict) -> Int {
   verdicts.count(other => other == verdict)
+}
+
+pub spec fn is_start_of(earlier: [Decision], later: [Decision]) -> Bool {
+  earlier.size <= later.size and identical(later[..earlier.size], earlier)
+}
+
+// The decisions from `first` on cite just what `lead` gives.
+spec fn cite_from(first: Int, decisions: [Decision], lead: pure fn(Size, Size) -> Lead) -> Bool {
+  every at, made in decisions {
+    at < first
+      or every item in made.evidence { identical(item.lead, lead(item.ahead, item.behind)) }
+  }
 }
 
 // It names as many rivals as it needed, which for a loser is at least one.
