@@ -25,7 +25,6 @@ proof fn enough_rivals_settle_it(
   claim truth[candidate] == verdict
 
   if truth[candidate] == other {
-    prove truth.count(each => each == other) == room
     rivals_take_places(
       verdicts.with_item_at(candidate, some(other)),
       truth,
