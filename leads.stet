@@ -21,9 +21,12 @@ pub type Leads {
   // floors[a][b] is a lower bound on a's lead over b, and so an upper bound on b's lead over a.
   floors: List<List<Floor>>,
 }
+  claim every row in @floors { row.size == @floors.size }
+  claim every pub method { @candidates() == (old self).candidates() }
 
 // risk is the chance that any bound is ever wrong. It's split evenly among them.
 pub fn Leads.new(candidates: Size, span: F64, risk: F64) -> Leads {
+  claim result.candidates() == candidates
   claim every a: Size, b: Size { result.cases(a, b) == 0 }
 
   Leads {
@@ -75,6 +78,8 @@ pub fn Leads.get(self, candidate: Size, rival: Size) -> Lead {
     high: -@floors[rival][candidate].value * width,
   }
 }
+
+pub spec fn Leads.candidates(self) -> Int { @floors.size }
 
 // How many cases the bound on a's lead over b has taken in.
 pub spec fn Leads.cases(self, a: Size, b: Size) -> Int {

@@ -40,7 +40,7 @@ pub type Race {
   compared: Size,
 }
   claim @ledger.scores.size == @names.size and @standings.verdicts.size == @names.size
-  claim @standings.places == @rules.winners
+  claim @leads.candidates() == @names.size and @standings.places == @rules.winners
   // No bound, present or cited, rests on a case that either candidate hasn't completed.
   claim every candidate, verdict in @standings.verdicts {
     verdict is not none or @ledger.has_completed(candidate, @compared)
