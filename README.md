@@ -1,2 +1,84 @@
 # race
-A Stet package that finds the best few of several noisy candidates in few trials. SPEC.md describes it.
+A Stet package that finds the best few of several noisy candidates, such as heuristics or configurations, in few trials. It asks for the surviving candidates to be run on the same test cases, keeps confidence bounds on their paired differences, and accepts or drops each one as soon as the bounds allow. You run the trials, and it uses no files, clock or network.
+
+Add it with `stet add DIR local/race`, where DIR is this folder.
+
+```stet
+import local/race { Budget, Race, Rules, Trial }
+import random
+
+// Stands in for a costly trial. The case's number is the seed, so all candidates get the same input.
+fn seconds_taken(trial: Trial) -> F64 {
+  var rng = random.new(trial.case)
+  (1.0 + 4.0 * rng.float()) * [1.8, 1.0, 1.2][trial.candidate]
+}
+
+fn main() {
+  rules = Rules { worst_score: 10.0, best_score: 0.0, budget: Budget { trials: 1000 } }
+  var race = Race.new(["greedy", "annealing", "tabu"], rules)
+  race.run(trial => seconds_taken(trial))
+  Console.print("{race.outcome()}")
+}
+```
+```
+Decided after 222 trials.
+won: annealing
+  every losing place was filled
+lost: greedy
+  annealing beats greedy by 0.116 to 5.34, from 26 cases
+lost: tabu
+  annealing beats tabu by 0.00438 to 1.22, from 98 cases
+```
+demo/main.stet is a longer example, which picks the best two of six bin-packing heuristics.
+
+## Using it
+| Field of `Rules` | What it says | Default |
+|-|-|-|
+| `worst_score`, `best_score` | The range of the scores, and so which way is better | |
+| `budget` | The most `trials` to run, and how many `cases` there are if they can run out | |
+| `winners` | How many candidates to pick | 1 |
+| `confidence` | The least chance that every bound and decision of the race is right | 0.95 |
+| `cases_at_once` | How many cases may be under way. Raise it if you have more workers than survivors | 1 |
+
+| Call | What it does |
+|-|-|
+| `Race.new(names, rules)` | Begins a race. A candidate's number is its position in `names` |
+| `run(measure)` | Runs one trial at a time until the race ends. If `measure` fails, call it again to carry on |
+| `next_trial()` | Hands out a trial for you to run, or none if the race has ended or is waiting for scores |
+| `report(trial, score)` | Takes a score. Scores may come back in any order |
+| `pending()` | Lists the trials whose scores are still needed |
+| `state()` | Returns `:running`, `:decided`, `:out_of_trials` or `:out_of_cases` |
+| `outcome()` | Lists the `winners`, the `losers` and the `unresolved`, at any time. Each winner and loser has its `evidence` |
+| `lead(a, b)` | Gives the bounds on how much better a is than b, in the scores' units |
+| `raise_budget(budget)` | Lets an unresolved race go on |
+
+For parallel workers, call `next_trial` whenever one is free, and `report` whenever one finishes, until `state()` isn't `:running`.
+
+**The confidence depends on you in three ways.**
+- The cases have to be independent draws from the workload that you care about. Use a case's number as a seed, or as a position in a list that you've shuffled. Don't cycle through a short list: set `budget.cases` to its size.
+- Every trial needs a score. If a worker was lost, run its trial again. If the candidate itself crashed or timed out, report the score that this deserves, such as the worst.
+- The range has to be declared beforehand. Keep it narrow, since the cases that it takes grow with the range divided by the lead.
+
+## How it decides
+Each ordered pair of candidates has a lower bound on the mean of its differences. It's a betting confidence sequence, which floor.stet derives, so it holds after every case at once, and gets tighter sooner if the differences are steady. The risk, which is 1 − `confidence`, is split evenly among these bounds.
+
+A candidate is dropped when it's clearly behind enough rivals to fill the winning places that are still open. It's accepted when it's clearly ahead of enough rivals to fill the losing places, or when those are full. A tie for the last place stays unresolved.
+
+With n candidates, a race holds about 140 n² bytes. Its own work came to 0.1 ms a trial with 1,000 candidates, and under 1 µs with two.
+
+## What's proved
+- If none of the bounds that a race cites puts a true loser ahead of a true winner, then all its winners and losers are right.
+- Every loser names at least one rival, and each rival that it names has a lower bound above 0 on its lead. No decision is taken back.
+- No bound takes in a case until both of its candidates have completed it.
+- A candidate that was dropped or accepted is given no new trial, and has none listed as pending.
+- Each candidate is a winner, a loser or unresolved, and only one of those. A race is `:decided` only if none is unresolved and every winning place is filled.
+- No trial is handed out twice, and no more are handed out than the budget allows.
+- A score is taken exactly if it's in range, was asked for and isn't a repeat. One that's refused changes nothing.
+
+## What's only tested
+- That the bounds hold at the stated confidence. That rests on the argument in floor.stet, and on floating-point arithmetic. Tests work out the exact error rate for streams of two values, count the mistakes in hundreds of simulated races, and recompute each cited bound from the scores.
+- That a race keeps going until it's decided or its budget can't cover another case, and that it takes few trials.
+- That the order in which scores come back doesn't change a decision.
+- The checks on `Rules` and on a raised budget, and the printed report.
+
+`lead` checks at run time that it's given two different candidates of the race, and panics otherwise.
