@@ -19,16 +19,30 @@ pub data Outcome {
 // A report for people, with a line for each candidate and for each piece of evidence.
 pub Outcome is Shown {
   fn text(self) -> Text {
-    var lines: List<Text> = ["{headline(@state)} after {@trials.with_noun("trial", "trials")}."]
-    for decision in @winners + @losers {
-      lines.push("{decision.verdict.name}: {@names[decision.candidate]}")
-      if decision.rivals_needed == 0 { lines.push("  every losing place was filled") }
-      for evidence in decision.evidence { lines.push("  {describe(evidence, @names)}") }
-    }
+    claim result.starts_with("Decided") == (@state == :decided)
+    claim result == @lines().join("\n")
 
-    for candidate in @unresolved { lines.push("unresolved: {@names[candidate]}") }
-    lines.join("\n")
+    @lines().join("\n")
   }
+}
+
+fn Outcome.lines(self) -> List<Text> {
+  // The headline is long enough that a later line can't complete the word.
+  claim result.size >= 1 and result[0].size >= "Decided".size
+  claim result[0].starts_with("Decided") == (@state == :decided)
+  claim every decision in @winners + @losers {
+    every evidence in decision.evidence { result.has("  {describe(evidence, @names)}") }
+  }
+
+  var lines: List<Text> = ["{headline(@state)} after {@trials.with_noun("trial", "trials")}."]
+  for decision in @winners + @losers {
+    lines.push("{decision.verdict.name}: {@names[decision.candidate]}")
+    if decision.rivals_needed == 0 { lines.push("  every losing place was filled") }
+    for evidence in decision.evidence { lines.push("  {describe(evidence, @names)}") }
+  }
+
+  for candidate in @unresolved { lines.push("unresolved: {@names[candidate]}") }
+  lines
 }
 
 table headline(state: State) -> Str {

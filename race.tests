@@ -163,3 +163,26 @@ test "a report says when the budget ran out" {
     unresolved: c
     """
 }
+
+test "a report says when the cases ran out, though a winner is known" {
+  rules = Rules { ..usual, winners: 2, budget: Budget { trials: 1000, cases: 50 } }
+  expect "{steady_race(rules, [0.0, 1.0, 0.0]).outcome()}" == """
+    Not decided: the cases ran out after 109 trials.
+    won: b
+      b beats a by 0.0620 to 1.00, from 9 cases
+      b beats c by 0.0620 to 1.00, from 9 cases
+    unresolved: a
+    unresolved: c
+    """
+}
+
+test "a report says when the race is still running" {
+  var race = Race.new(three, usual)
+  _ = race.next_trial()
+  expect "{race.outcome()}" == """
+    Still running after 1 trial.
+    unresolved: a
+    unresolved: b
+    unresolved: c
+    """
+}

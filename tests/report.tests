@@ -1,0 +1,59 @@
+// Reads the printed report as a person would, and compares it with the outcome.
+import race { Budget, Evidence, Outcome, Race, Rules }
+
+fn expect_evidence(line: Str, evidence: Evidence, names: [Text]) {
+  [ahead, "beats", behind, "by", low, "to", high, "from", cases, "cases"] = line.words()
+      .list() else {
+    panic("this isn't evidence: {line}")
+  }
+
+  expect ahead == names[evidence.ahead] and behind == names[evidence.behind]
+  expect cases.to_int() == evidence.lead.cases
+  expect number_in(low).is_near(evidence.lead.low, evidence.lead.low / 100.0)
+  expect number_in(high).is_near(evidence.lead.high, evidence.lead.high / 100.0)
+}
+
+fn number_in(word: Str) -> F64 {
+  word.trim_suffix(",").to_float() else panic("not a number: {word}")
+}
+
+fn expect_whole_report(outcome: Outcome) {
+  report = "{outcome}"
+  lines = report.lines()
+  expect lines[0].starts_with("Decided") == outcome.unresolved.is_empty()
+
+  var at = 1
+  for (word, decisions) in [("won", outcome.winners), ("lost", outcome.losers)] {
+    for decision in decisions {
+      expect lines[at] == "{word}: {outcome.names[decision.candidate]}"
+      at += 1
+      if decision.rivals_needed == 0 {
+        expect lines[at] == "  every losing place was filled"
+        at += 1
+      }
+
+      for evidence in decision.evidence {
+        expect_evidence(lines[at], evidence, outcome.names)
+        at += 1
+      }
+    }
+  }
+
+  expect lines[at..].join("\n")
+    == outcome.unresolved.map(candidate => "unresolved: {outcome.names[candidate]}").join("\n")
+}
+
+// Twelve candidates always score 1, twelve 0.5 and twelve 0, so a decision has up to 24 rivals.
+test "a report has every candidate, rival and bound, however the race stands" {
+  winners = Size(each(12, 18))
+  budget = each(Budget { trials: 1100 }, Budget { trials: 9999, cases: 40 })
+  names = List.filled_by(36, n => "c{n}")
+  var race = Race.new(names, Rules { worst_score: 0.0, best_score: 1.0, winners, budget })
+  while race.next_trial() is some(trial) {
+    if trial.candidate == 1 { expect_whole_report(race.outcome()) }
+    race.report(trial, F64(trial.candidate % 3) / 2.0)
+  }
+
+  expect race.outcome().losers.any(loser => loser.evidence.size >= 12)
+  expect_whole_report(race.outcome())
+}
