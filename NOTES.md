@@ -25,3 +25,4 @@
 - Two candidates can't have the same name.
 - A budget can be raised, but not lowered.
 - If the trials and the cases run out together, the state is `:out_of_cases`.
+- A report rounds a lower bound down and an upper bound up, and keeps at least three significant digits.

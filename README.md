@@ -25,9 +25,9 @@ Decided after 222 trials.
 won: annealing
   every losing place was filled
 lost: greedy
-  annealing beats greedy by 0.116 to 5.34, from 26 cases
+  annealing beats greedy by 0.115 to 5.35, from 26 cases
 lost: tabu
-  annealing beats tabu by 0.00438 to 1.22, from 98 cases
+  annealing beats tabu by 0.00437 to 1.23, from 98 cases
 ```
 demo/main.stet is a longer example, which picks the best two of six bin-packing heuristics.
 

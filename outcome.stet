@@ -54,12 +54,22 @@ table headline(state: State) -> Str {
 
 fn describe(evidence: Evidence, names: [Text]) -> Text {
   lead = evidence.lead
-  "{names[evidence.ahead]} beats {names[evidence.behind]} by {rounded(lead.low)} to "
-    + "{rounded(lead.high)}, from {lead.cases.with_noun("case", "cases")}"
+  "{names[evidence.ahead]} beats {names[evidence.behind]} by {rounded(lead.low, :down)} to "
+    + "{rounded(lead.high, :up)}, from {lead.cases.with_noun("case", "cases")}"
 }
 
+// A bound is rounded outward, since the nearest number could leave out the true lead.
+type Rounding = down | up
+
 // Keeps at least three significant digits, so that a bound just above 0 doesn't read as 0.
-fn rounded(number: F64) -> Text {
+fn rounded(number: F64, rounding: Rounding) -> Text {
   exponent = number.abs().log10().floor().to_int(-9, 9) else return "{number}"
-  number.to_fixed(max(2 - exponent, 0))
+  places = max(2 - exponent, 0)
+  scale = (10.0).powi(places)
+
+  // The product is itself rounded, so its floor or ceiling could be one out.
+  var units = (number * scale).round()
+  if rounding == :down and units / scale > number { units -= 1.0 }
+  if rounding == :up and units / scale < number { units += 1.0 }
+  (units / scale).to_fixed(places)
 }

@@ -147,7 +147,7 @@ test "a report names each rival and its bounds" {
     won: c
       every losing place was filled
     lost: b
-      c beats b by 0.0620 to 1.00, from 9 cases
+      c beats b by 0.0619 to 1.00, from 9 cases
     lost: a
       c beats a by 0.0245 to 1.00, from 15 cases
     """
@@ -158,7 +158,7 @@ test "a report says when the budget ran out" {
   expect "{race.outcome()}" == """
     Not decided: the budget ran out after 29 trials.
     lost: b
-      c beats b by 0.0620 to 1.00, from 9 cases
+      c beats b by 0.0619 to 1.00, from 9 cases
     unresolved: a
     unresolved: c
     """
@@ -169,8 +169,8 @@ test "a report says when the cases ran out, though a winner is known" {
   expect "{steady_race(rules, [0.0, 1.0, 0.0]).outcome()}" == """
     Not decided: the cases ran out after 109 trials.
     won: b
-      b beats a by 0.0620 to 1.00, from 9 cases
-      b beats c by 0.0620 to 1.00, from 9 cases
+      b beats a by 0.0619 to 1.00, from 9 cases
+      b beats c by 0.0619 to 1.00, from 9 cases
     unresolved: a
     unresolved: c
     """

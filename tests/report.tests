@@ -9,8 +9,8 @@ fn expect_evidence(line: Str, evidence: Evidence, names: [Text]) {
 
   expect ahead == names[evidence.ahead] and behind == names[evidence.behind]
   expect cases.to_int() == evidence.lead.cases
-  expect number_in(low).is_near(evidence.lead.low, evidence.lead.low / 100.0)
-  expect number_in(high).is_near(evidence.lead.high, evidence.lead.high / 100.0)
+  expect evidence.lead.low * 0.99 <= number_in(low) <= evidence.lead.low
+  expect evidence.lead.high <= number_in(high) <= evidence.lead.high * 1.01
 }
 
 fn number_in(word: Str) -> F64 {
@@ -56,4 +56,15 @@ test "a report has every candidate, rival and bound, however the race stands" {
 
   expect race.outcome().losers.any(loser => loser.evidence.size >= 12)
   expect_whole_report(race.outcome())
+}
+
+// a is always ahead by the whole range, so that's its true lead, and the upper bound is exact.
+test "a printed bound isn't rounded past the true lead" {
+  best_score = each(100.4, 0.12341, 1.0, 0.3, 98765.4)
+  var race =
+    Race.new(["a", "b"], Rules { worst_score: 0.0, best_score, budget: Budget { trials: 99 } })
+  race.run(trial => if trial.candidate == 0 { best_score } else { 0.0 })
+  report = "{race.outcome()}"
+  words = report.lines()[4].words().list()
+  expect number_in(words[4]) <= best_score <= number_in(words[6])
 }
