@@ -26,3 +26,4 @@
 - A budget can be raised, but not lowered.
 - If the trials and the cases run out together, the state is `:out_of_cases`.
 - A report rounds a lower bound down and an upper bound up, and keeps at least three significant digits.
+- A report shows a control character in a name as an escape, such as `\u{a}` for a line break.

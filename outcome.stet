@@ -1,5 +1,6 @@
 // The result of a race, or of a race so far.
 
+import error
 import ./standings { Decision, Evidence }
 
 // Only :decided means that all of the winners are known.
@@ -36,12 +37,12 @@ fn Outcome.lines(self) -> List<Text> {
 
   var lines: List<Text> = ["{headline(@state)} after {@trials.with_noun("trial", "trials")}."]
   for decision in @winners + @losers {
-    lines.push("{decision.verdict.name}: {@names[decision.candidate]}")
+    lines.push("{decision.verdict.name}: {printed(@names[decision.candidate])}")
     if decision.rivals_needed == 0 { lines.push("  every losing place was filled") }
     for evidence in decision.evidence { lines.push("  {describe(evidence, @names)}") }
   }
 
-  for candidate in @unresolved { lines.push("unresolved: {@names[candidate]}") }
+  for candidate in @unresolved { lines.push("unresolved: {printed(@names[candidate])}") }
   lines
 }
 
@@ -54,9 +55,13 @@ table headline(state: State) -> Str {
 
 fn describe(evidence: Evidence, names: [Text]) -> Text {
   lead = evidence.lead
-  "{names[evidence.ahead]} beats {names[evidence.behind]} by {rounded(lead.low, :down)} to "
-    + "{rounded(lead.high, :up)}, from {lead.cases.with_noun("case", "cases")}"
+  "{printed(names[evidence.ahead])} beats {printed(names[evidence.behind])} "
+    + "by {rounded(lead.low, :down)} to {rounded(lead.high, :up)}, "
+    + "from {lead.cases.with_noun("case", "cases")}"
 }
+
+// Without escapes, a line break in a name could start a line that reads as a verdict.
+fn printed(name: Str) -> Text { error.printable(name, max_bytes: Int.max_value()) }
 
 // A bound is rounded outward, since the nearest number could leave out the true lead.
 type Rounding = down | up

@@ -186,3 +186,23 @@ test "a report says when the race is still running" {
     unresolved: c
     """
 }
+
+test "a line break in a name can't make a report show a winner" {
+  race = Race.new(["a\nwon: b", "b é\\x"], Rules { ..usual, budget: Budget { trials: 0 } })
+  expect "{race.outcome()}".lines() == [
+    "Not decided: the budget ran out after 0 trials.",
+    `unresolved: a\u{a}won: b`,
+    `unresolved: b é\x`,
+  ]
+}
+
+test "a name is escaped in a decision and its evidence too" {
+  var race = Race.new(["a\r", "b\n"], usual)
+  race.run(trial => F64(trial.candidate))
+  expect "{race.outcome()}".lines()[1..] == [
+    `won: b\u{a}`,
+    "  every losing place was filled",
+    `lost: a\u{d}`,
+    `  b\u{a} beats a\u{d} by 0.0440 to 1.00, from 7 cases`,
+  ]
+}
