@@ -117,6 +117,14 @@ pub fn Ledger.awaited(self, runners: [Size], first_case: Size) -> List<Trial> {
 
 // The claims are written in terms of these definitions.
 
+pub spec fn Budget.is_at_least(self, other: Budget) -> Bool {
+  @trials >= other.trials and match (@cases, other.cases) {
+    (none, _) => true
+    (some(_), none) => false
+    (some(cases), some(other_cases)) => cases >= other_cases
+  }
+}
+
 pub spec fn Ledger.was_asked(self, trial: Trial) -> Bool {
   trial.candidate < @scores.size and trial.case < @scores[trial.candidate].size
 }

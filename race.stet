@@ -61,11 +61,18 @@ pub type Race {
       not (old @ledger).was_asked(trial) or @ledger.was_asked(trial)
     }
   }
+  // What the caller declared stays as it was, unless they raise the budget.
+  claim every pub method { @names == old @names and identical(@rules, old @rules) }
+  claim every pub method except [raise_budget] { @ledger.budget == old @ledger.budget }
+  claim every pub method except [next_trial, run] { @ledger.spent == old @ledger.spent }
 
 // A candidate's number is its position in names.
 pub fn Race.new(names: [Text], rules: Rules) -> Race fails BadRules {
   claim if succeeds {
-    identical(result.rules, rules) and result.ledger.budget == rules.budget
+    result.names == names
+      and identical(result.rules, rules)
+      and result.ledger.budget == rules.budget
+      and result.ledger.spent == 0
   }
 
   rules.check(names)
@@ -93,6 +100,9 @@ pub fn Race.next_trial(edit self) -> Trial? {
   } else {
     identical(self, old self)
   }
+
+  claim @ledger.spent <= old @ledger.budget.trials
+  claim if result is some(trial) and old @ledger.budget.cases is some(cases) { trial.case < cases }
 
   @ledger.hand_out(@standings.survivors(), @compared + @rules.cases_at_once)
 }
@@ -133,7 +143,12 @@ pub fn Race.run<E>(edit self, measure: fn(Trial) -> F64 fails E) fails E | Refus
 
 // Replaces the budget with one that's at least as large, so that an unresolved race can go on.
 // Deciding to do that after seeing the outcome costs no confidence.
-pub fn Race.raise_budget(edit self, budget: Budget) fails BudgetLowered { @ledger.raise(budget) }
+pub fn Race.raise_budget(edit self, budget: Budget) fails BudgetLowered {
+  claim succeeds == budget.is_at_least(old @ledger.budget)
+  claim if succeeds { @ledger.budget == budget } else { identical(self, old self) }
+
+  @ledger.raise(budget)
+}
 
 // The present bounds on how much better a candidate is than a rival. They stop changing once either
 // is accepted or dropped.
@@ -166,7 +181,7 @@ pub fn Race.outcome(self) -> Outcome {
   claim (result.state == :decided) == result.unresolved.is_empty()
   claim if result.state == :decided { result.winners.size == @rules.winners }
   claim result.winners.size <= @rules.winners
-  claim result.trials <= @ledger.budget.trials
+  claim result.trials == @ledger.spent and result.trials <= @ledger.budget.trials
   claim every made in result.winners + result.losers {
     every item in made.evidence {
       both_completed(@ledger, item.ahead, item.behind, item.lead.cases)

@@ -129,6 +129,20 @@ test "a race whose budget is raised ends as if it had had that budget all along"
   expect race.outcome() == steady_race(usual, scores).outcome()
 }
 
+test "a raised budget is kept to, and its limit is the one that's reported" {
+  (budget, trials, state) = each(
+    (Budget { trials: 30 }, 30, State.out_of_trials),
+    (Budget { trials: 32, cases: 11 }, 30, State.out_of_trials),
+    (Budget { trials: 99, cases: 7 }, 21, State.out_of_cases),
+    (Budget { trials: 21, cases: 7 }, 21, State.out_of_cases),
+  )
+
+  var race = steady_race(Rules { ..usual, budget: Budget { trials: 9, cases: 2 } }, [0.5, 0.5, 0.5])
+  race.raise_budget(budget)
+  race.run(_ => 0.5)
+  expect race.outcome().trials == trials and race.state() == state
+}
+
 test "a budget can't be lowered" {
   (budget, lower) = each(
     (Budget { trials: 9 }, Budget { trials: 8 }),
@@ -137,7 +151,9 @@ test "a budget can't be lowered" {
   )
 
   var race = Race.new(three, Rules { ..usual, budget })
+  before = race
   expect race.raise_budget(lower) fails BudgetLowered {}
+  expect race == before
   expect race.raise_budget(budget) succeeds
 }
 
