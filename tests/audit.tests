@@ -1,30 +1,47 @@
 // Plays several workers that take trials and finish them in any order, and checks the race's rules
 // from the outside, with only the workers' own records.
-import race { Budget, Decision, Evidence, Outcome, Race, Rules, Trial }
+import race { Budget, Decision, Evidence, Lead, Outcome, Race, Rules, Trial }
 import random
+
+table Confidence | chance: F64 {
+  low            | 0.8
+  high           | 0.999
+  even           | 0.5
+  extreme        | 0.999_999_999
+}
+
+// Scores run from -10 to 10 of these. Each is a power of two, so that scaling rounds nothing.
+table Unit | size: F64 {
+  one      | 1.0
+  tiny     | 0.0009765625
+  huge     | 1073741824.0
+}
 
 data Setup {
   seed: u32,
-  candidates: Int where 2 <= it <= 5,
+  candidates: Int where 2 <= it <= 8,
   winners: u8,
   workers: Int where 1 <= it <= 12,
   cases_at_once: Int where 1 <= it <= 4,
-  trials_short: u8,
+  trials_short: Int where 0 <= it <= 511,
   cases_short: u8?,
   is_lowest_best: Bool,
+  confidence: Confidence,
+  unit: Unit,
 }
 
 // Generated numbers lean toward 0, so the budgets count down from sizes that settle most races.
 fn Setup.rules(self) -> Rules {
+  best_score = @unit.size * if @is_lowest_best { -10.0 } else { 10.0 }
   Rules {
-    worst_score: if @is_lowest_best { 10.0 } else { -10.0 },
-    best_score: if @is_lowest_best { -10.0 } else { 10.0 },
+    worst_score: -best_score,
+    best_score,
     budget: Budget {
-      trials: 255 - Int(@trials_short),
+      trials: 511 - @trials_short,
       cases: @cases_short.map(short => Size(63 - Int(short) / 4)),
     },
     winners: 1 + Int(@winners) % @candidates,
-    confidence: 0.8,
+    confidence: @confidence.chance,
     cases_at_once: @cases_at_once,
   }
 }
@@ -34,13 +51,13 @@ fn Setup.start(self) -> Race { Race.new(List.filled_by(@candidates, n => "c{n}")
 // A level of the candidate's own, which may tie with another's, plus noise.
 fn Setup.score(self, trial: Trial) -> F64 {
   var level = random.stream(@seed, trial.candidate)
-  var noise = random.stream(@seed, 10 + trial.case * 5 + trial.candidate)
-  F64(level.between(-2, 2)) * 4.0 + noise.float() * 4.0 - 2.0
+  var noise = random.stream(@seed, 10 + trial.case * 8 + trial.candidate)
+  (F64(level.between(-2, 2)) * 4.0 + noise.float() * 4.0 - 2.0) * @unit.size
 }
 
 // The bound that README.md describes, worked out afresh.
 fn plain_lower_bound(setup: Setup, leads: [F64]) -> F64 {
-  risk = 0.2 / F64(setup.candidates * (setup.candidates - 1))
+  risk = (1.0 - setup.confidence.chance) / F64(setup.candidates * (setup.candidates - 1))
   var bound = -20.0, stake = 0.95
   for rank in 1..=14 {
     var wealth = risk / F64(rank * (rank + 1))
@@ -52,18 +69,23 @@ fn plain_lower_bound(setup: Setup, leads: [F64]) -> F64 {
   bound
 }
 
-fn audit_evidence(setup: Setup, scored: Map<Trial, F64>, evidence: Evidence) {
+fn audit_lead(setup: Setup, scored: Map<Trial, F64>, candidate: Size, rival: Size, lead: Lead) {
+  unit = setup.unit.size
   var leads = List<F64>()
-  for case in 0..evidence.lead.cases {
-    ahead = scored.get(Trial { candidate: evidence.ahead, case }) else panic("not completed")
-    behind = scored.get(Trial { candidate: evidence.behind, case }) else panic("not completed")
-    leads.push(if setup.is_lowest_best { behind - ahead } else { ahead - behind })
+  for case in 0..lead.cases {
+    own = scored.get(Trial { candidate, case }) else panic("not completed")
+    other = scored.get(Trial { candidate: rival, case }) else panic("not completed")
+    leads.push((if setup.is_lowest_best { other - own } else { own - other }) / unit)
   }
 
+  expect (lead.low / unit).is_near(plain_lower_bound(setup, leads), 1e-9)
+  expect (lead.high / unit).is_near(-plain_lower_bound(setup, leads.map(each => -each)), 1e-9)
+  expect (lead.mean / unit).is_near(leads.sum() / F64(max(leads.size, 1)), 1e-9)
+}
+
+fn audit_evidence(setup: Setup, scored: Map<Trial, F64>, evidence: Evidence) {
   expect evidence.lead.low > 0.0
-  expect evidence.lead.low.is_near(plain_lower_bound(setup, leads), 1e-9)
-  expect evidence.lead.high.is_near(-plain_lower_bound(setup, leads.map(lead => -lead)), 1e-9)
-  expect evidence.lead.mean.is_near(leads.sum() / F64(leads.size), 1e-9)
+  audit_lead(setup, scored, evidence.ahead, evidence.behind, evidence.lead)
 }
 
 // Checks the decisions that one score led to.
@@ -119,6 +141,12 @@ test "workers that finish in any order see every rule kept" (setup: Setup) {
   expect (result.state == :decided) == result.unresolved.is_empty()
   if result.state == :out_of_trials {
     expect result.trials + result.unresolved.size > rules.budget.trials
+  }
+
+  for candidate in everyone {
+    for rival in everyone.filter(other => other != candidate) {
+      audit_lead(setup, scored, candidate, rival, race.lead(candidate, rival))
+    }
   }
 
   // Workers can use more of the budget, but they can't change a decision.
