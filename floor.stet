@@ -27,21 +27,76 @@ pub type Floor {
   pub readonly total: F64,
   pub readonly value: F64,
   log_wealth: [F64; stake_count],
+  // All that it has taken in, oldest first.
+  pub readonly numbers: ProofOnly<List<F64>>,
 }
+  claim @count == @numbers.size and identical(@total, total_of(@numbers))
+  claim every rank in 0..stake_count {
+    identical(@log_wealth[rank], log_wealth_after(@numbers, stakes[rank]))
+  }
 
 pub fn Floor.new() -> Floor {
-  Floor { count: 0, total: 0.0, value: -1.0, log_wealth: [0.0; stake_count] }
+  claim result.numbers.is_empty() and identical(result.value, -1.0)
+
+  Floor {
+    count: 0,
+    total: 0.0,
+    value: -1.0,
+    log_wealth: [0.0; stake_count],
+    numbers: proof_only([]),
+  }
 }
 
 // Takes in a number from -1 to 1. log_risk is the natural logarithm of the chance that the bound is
 // ever too high, and has to be the same on every call.
 pub fn Floor.add(edit self, number: F64, log_risk: F64) {
+  claim identical(@numbers, old @numbers + [number])
+  claim identical(@value, lower_bound(@numbers, log_risk))
+
+  @numbers = proof_only(@numbers + [number])
   @count += 1
   @total += number
   @value = -1.0
   for rank, stake in stakes {
+    invariant every other in 0..stake_count {
+      identical(
+        @log_wealth[other],
+        log_wealth_after(if other < rank { @numbers } else { old @numbers }, stakes[other]),
+      )
+    }
+
+    invariant identical(@value, best_bound(@numbers, log_risk, rank))
+
     @log_wealth[rank] += (stake * number).log1p()
     bound = (@log_wealth[rank] + log_risk + log_shares[rank]) / (stake * F64(@count))
     @value = max(@value, bound)
   }
+}
+
+// The claims are written in terms of these definitions.
+
+// The bound that's derived at the top of this file, worked out from the whole stream.
+pub spec fn lower_bound(numbers: [F64], log_risk: F64) -> F64 {
+  if numbers.is_empty() { -1.0 } else { best_bound(numbers, log_risk, stake_count) }
+}
+
+// The highest bound that any of the first `ranks` stakes gives.
+spec fn best_bound(numbers: [F64], log_risk: F64, ranks: Int) -> F64 {
+  if not 1 <= ranks <= stake_count { return -1.0 }
+  count = Size.of(numbers.size) else return -1.0
+  stake = stakes[ranks - 1]
+  max(
+    best_bound(numbers, log_risk, ranks - 1),
+    (log_wealth_after(numbers, stake) + log_risk + log_shares[ranks - 1]) / (stake * F64(count)),
+  )
+}
+
+spec fn log_wealth_after(numbers: [F64], stake: F64) -> F64 {
+  last = numbers.last() else return 0.0
+  log_wealth_after(numbers[..numbers.size - 1], stake) + (stake * last).log1p()
+}
+
+pub spec fn total_of(numbers: [F64]) -> F64 {
+  last = numbers.last() else return 0.0
+  total_of(numbers[..numbers.size - 1]) + last
 }

@@ -139,3 +139,15 @@ pub spec fn Ledger.has_completed(self, candidate: Size, cases: Int) -> Bool {
     and cases <= @scores[candidate].size
     and every case in 0..cases { @scores[candidate][case] is not none }
 }
+
+// This is 0 for a trial that has no score.
+pub spec fn Ledger.score(self, candidate: Int, case: Int) -> F64 {
+  row = @scores.get(candidate) else return 0.0
+  score = row.get(case) else return 0.0
+  score else 0.0
+}
+
+// How far a's score was from b's on each of the cases 0..cases, as a fraction of the span.
+pub spec fn Ledger.differences(self, a: Size, b: Size, cases: Int, span: F64) -> [F64] {
+  range_list(0, cases).map(case => (@score(a, case) - @score(b, case)) / span)
+}

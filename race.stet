@@ -55,6 +55,36 @@ pub type Race {
       both_completed(@ledger, item.ahead, item.behind, item.lead.cases)
     }
   }
+  // The bounds are held at the stated confidence, and have taken in just the reported scores.
+  claim identical(@leads.span, span_of(@rules))
+    and identical(@leads.log_risk, leads.log_share_of(1.0 - @rules.confidence, @names.size))
+  claim every a in 0..@names.size {
+    every b in 0..@names.size {
+      @leads.cases(a, b) == @leads.cases(b, a)
+        and identical(@leads.seen(a, b), @ledger.differences(a, b, @leads.cases(a, b), @leads.span))
+    }
+  }
+  claim every a, a_verdict in @standings.verdicts {
+    every b, b_verdict in @standings.verdicts {
+      if a != b and a_verdict is none and b_verdict is none { @leads.cases(a, b) == @compared }
+    }
+  }
+  claim every made in @standings.decisions {
+    every item in made.evidence {
+      is_from_scores(item.lead, item.ahead, item.behind, @ledger, @rules, @names.size)
+    }
+  }
+  // No score is changed.
+  claim every pub method {
+    every trial: Trial {
+      if (old @ledger).is_scored(trial) {
+        identical(
+          @ledger.scores[trial.candidate][trial.case],
+          old @ledger.scores[trial.candidate][trial.case],
+        )
+      }
+    }
+  }
   // No decision is taken back, and no trial is forgotten.
   claim every pub method {
     standings.is_start_of(old @standings.decisions, @standings.decisions) and every trial: Trial {
@@ -117,6 +147,7 @@ pub fn Race.report(edit self, trial: Trial, score: F64) fails Refusal {
   claim succeeds
     == (is_in_range and (old @ledger).was_asked(trial) and not (old @ledger).is_scored(trial))
   claim if succeeds { @ledger.is_scored(trial) } else { identical(self, old self) }
+  claim if succeeds { identical(@ledger.score(trial.candidate, trial.case), score) }
 
   if not @rules.allows(score) { fail :out_of_range(trial, score) }
   @ledger.record(trial, score)
@@ -155,7 +186,9 @@ pub fn Race.raise_budget(edit self, budget: Budget) fails BudgetLowered {
 pub fn Race.lead(self, candidate: Size, rival: Size) -> Lead {
   require candidate < @names.size, rival < @names.size, candidate != rival
 
+  claim result.cases == @leads.cases(candidate, rival)
   claim both_completed(@ledger, candidate, rival, result.cases)
+  claim is_from_scores(result, candidate, rival, @ledger, @rules, @names.size)
 
   @leads.get(candidate, rival)
 }
@@ -185,8 +218,13 @@ pub fn Race.outcome(self) -> Outcome {
   claim every made in result.winners + result.losers {
     every item in made.evidence {
       both_completed(@ledger, item.ahead, item.behind, item.lead.cases)
+        and is_from_scores(item.lead, item.ahead, item.behind, @ledger, @rules, @names.size)
     }
   }
+
+  claim result.names == @names
+  claim identical(result.winners, @standings.decisions.filter(made => made.verdict == :won))
+  claim identical(result.losers, @standings.decisions.filter(made => made.verdict == :lost))
 
   // Take any true verdicts. If no cited bound contradicts them, then neither does the outcome.
   claim every truth: [Verdict] {
@@ -225,3 +263,24 @@ fn Race.settle(edit self) {
 spec fn both_completed(trials: ledger.Ledger, a: Size, b: Size, cases: Int) -> Bool {
   trials.has_completed(a, cases) and trials.has_completed(b, cases)
 }
+
+// Whether this is just what floor.stet's formula gives for a's lead over b, from their reported
+// scores, at one bound's share of the stated risk.
+spec fn is_from_scores(
+  lead: Lead,
+  a: Size,
+  b: Size,
+  trials: ledger.Ledger,
+  declared: Rules,
+  candidates: Size,
+) -> Bool {
+  span = span_of(declared)
+  lead.is_from(
+    trials.differences(a, b, lead.cases, span),
+    trials.differences(b, a, lead.cases, span),
+    span,
+    leads.log_share_of(1.0 - declared.confidence, candidates),
+  )
+}
+
+spec fn span_of(declared: Rules) -> F64 { declared.best_score - declared.worst_score }

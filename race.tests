@@ -151,9 +151,8 @@ test "a budget can't be lowered" {
   )
 
   var race = Race.new(three, Rules { ..usual, budget })
-  before = race
   expect race.raise_budget(lower) fails BudgetLowered {}
-  expect race == before
+  expect race.ledger.budget == budget
   expect race.raise_budget(budget) succeeds
 }
 
