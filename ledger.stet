@@ -105,9 +105,24 @@ pub fn Ledger.scores_on(self, runners: [Size], case: Size) -> List<F64>? {
 
 // The runners' trials that are handed out but not scored, from first_case on.
 pub fn Ledger.awaited(self, runners: [Size], first_case: Size) -> List<Trial> {
+  claim every trial: Trial {
+    result.has(trial) == (runners.has(trial.candidate) and @is_awaited(trial, first_case))
+  }
+
   var found = List<Trial>()
-  for candidate in runners {
+  for at, candidate in runners {
+    invariant every trial: Trial {
+      found.has(trial) == (runners[..at].has(trial.candidate) and @is_awaited(trial, first_case))
+    }
+
     for case in first_case..@scores[candidate].size {
+      invariant every trial: Trial {
+        found.has(trial)
+          == ((runners[..at].has(trial.candidate)
+              or (trial.candidate == candidate and trial.case < case))
+            and @is_awaited(trial, first_case))
+      }
+
       if @scores[candidate][case] is none { found.push(Trial { candidate, case }) }
     }
   }
@@ -131,6 +146,10 @@ pub spec fn Ledger.was_asked(self, trial: Trial) -> Bool {
 
 pub spec fn Ledger.is_scored(self, trial: Trial) -> Bool {
   @was_asked(trial) and @scores[trial.candidate][trial.case] is not none
+}
+
+spec fn Ledger.is_awaited(self, trial: Trial, first_case: Int) -> Bool {
+  trial.case >= first_case and @was_asked(trial) and not @is_scored(trial)
 }
 
 // Whether the candidate has a score for each of the cases 0..cases.

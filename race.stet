@@ -74,6 +74,10 @@ pub type Race {
       is_from_scores(item.lead, item.ahead, item.behind, @ledger, @rules, @names.size)
     }
   }
+  claim @rules.cases_at_once >= 1
+  claim every pub method {
+    if (old self).is_up_to_date() { @is_up_to_date() }
+  }
   // No score is changed.
   claim every pub method {
     every trial: Trial {
@@ -98,11 +102,13 @@ pub type Race {
 
 // A candidate's number is its position in names.
 pub fn Race.new(names: [Text], rules: Rules) -> Race fails BadRules {
+  claim succeeds == rules.make_sense_for(names)
   claim if succeeds {
     result.names == names
       and identical(result.rules, rules)
       and result.ledger.budget == rules.budget
       and result.ledger.spent == 0
+      and result.is_up_to_date()
   }
 
   rules.check(names)
@@ -129,6 +135,11 @@ pub fn Race.next_trial(edit self) -> Trial? {
       and @ledger.spent == old @ledger.spent + 1
   } else {
     identical(self, old self)
+  }
+
+  // A race that's running and has no trial to give is waiting for a score.
+  claim if result is none and @is_up_to_date() and @state() == :running {
+    not @pending().is_empty()
   }
 
   claim @ledger.spent <= old @ledger.budget.trials
@@ -163,12 +174,22 @@ pub fn Race.pending(self) -> List<Trial> {
       and every made in @standings.decisions { made.candidate != trial.candidate }
   }
 
+  claim every trial: Trial {
+    if @ledger.was_asked(trial)
+        and not @ledger.is_scored(trial)
+        and @standings.verdicts[trial.candidate] is none {
+      result.has(trial)
+    }
+  }
+
   @ledger.awaited(@standings.survivors(), @compared)
 }
 
 // Runs one trial at a time until the race ends, starting with any that are pending. If measure
 // fails, its trial stays pending, so calling this again carries on from there.
 pub fn Race.run<E>(edit self, measure: fn(Trial) -> F64 fails E) fails E | Refusal {
+  claim if succeeds and (old self).is_up_to_date() { @state() != :running }
+
   while (@pending().first() else @next_trial()) is some(trial) { @report(trial, measure(trial)) }
 }
 
@@ -194,6 +215,18 @@ pub fn Race.lead(self, candidate: Size, rival: Size) -> Lead {
 }
 
 pub fn Race.state(self) -> State {
+  spec racing = @standings.survivors()
+
+  claim (result == :decided) == racing.is_empty()
+  claim if result == :out_of_cases {
+    @ledger.budget.cases is some(cases)
+      and every candidate in racing { @ledger.has_completed(candidate, cases) }
+  }
+
+  claim if result == :out_of_trials and @is_up_to_date() {
+    @ledger.spent + racing.size > @ledger.budget.trials
+  }
+
   survivors = @standings.survivors()
   if survivors.is_empty() { return :decided }
   if not @pending().is_empty() or @ledger.upcoming(survivors) is not none { return :running }
@@ -258,6 +291,15 @@ fn Race.compare_next_case(edit self) -> Bool {
 
 fn Race.settle(edit self) {
   @standings.settle((candidate, rival) => @leads.get(candidate, rival))
+}
+
+// The bounds have taken in every case that all the survivors have completed. A new race is up to
+// date, and each public method leaves it so.
+spec fn Race.is_up_to_date(self) -> Bool {
+  (every verdict in @standings.verdicts { verdict is not none })
+    or any candidate, verdict in @standings.verdicts {
+      verdict is none and not @ledger.is_scored(Trial { candidate, case: @compared })
+    }
 }
 
 spec fn both_completed(trials: ledger.Ledger, a: Size, b: Size, cases: Int) -> Bool {

@@ -33,6 +33,8 @@ pub BadRules is Shown {
 }
 
 pub fn Rules.check(self, names: [Text]) fails BadRules {
+  claim succeeds == @make_sense_for(names)
+
   if not 1 <= @winners <= names.size { fail :winners }
   if not @span().is_finite() or @span() == 0.0 { fail :score_range }
   if not 0.0 < @confidence < 1.0 { fail :confidence }
@@ -40,7 +42,9 @@ pub fn Rules.check(self, names: [Text]) fails BadRules {
 
   // A report couldn't say which of the two it meant.
   var seen = Set<Text>()
-  for name in names {
+  for at, name in names {
+    invariant every other: Text { seen.has(other) == names[..at].has(other) }
+
     if seen.has(name) { fail :repeated_name(name) }
     seen.add(name)
   }
@@ -51,4 +55,16 @@ pub fn Rules.span(self) -> F64 { @best_score - @worst_score }
 
 pub fn Rules.allows(self, score: F64) -> Bool {
   @worst_score <= score <= @best_score or @best_score <= score <= @worst_score
+}
+
+pub spec fn Rules.make_sense_for(self, names: [Text]) -> Bool {
+  width = @best_score - @worst_score
+  1 <= @winners <= names.size
+    and width.is_finite()
+    and width != 0.0
+    and 0.0 < @confidence < 1.0
+    and @cases_at_once >= 1
+    and every j in 0..names.size {
+      every i in 0..j { names[i] != names[j] }
+    }
 }
