@@ -221,3 +221,19 @@ test "a name is escaped in a decision and its evidence too" {
     `  b\u{a} beats a\u{d} by 0.0440 to 1.00, from 7 cases`,
   ]
 }
+
+test "a long race ends on the very case that makes the lead clear" {
+  var race = Race.new(["a", "b"], usual)
+  gap = each(0.011, 0.02, 0.03)
+  while race.next_trial() is some(trial) {
+    expect not race.lead(1, 0).is_clear()
+    race.report(trial, gap * F64(trial.candidate))
+  }
+
+  expect race.state() == :decided and race.lead(1, 0).cases > 100
+}
+
+test "as many cases are handed out at once as the rules allow" {
+  var race = Race.new(three, Rules { ..usual, cases_at_once: 300 })
+  expect race.hand_out_all().size == 900 and race.pending().size == 900
+}

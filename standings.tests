@@ -71,3 +71,55 @@ test "true bounds never lead to a wrong decision, and all of them settle the rac
     expect standings.decisions.all(made => made.verdict == :won or not made.evidence.is_empty())
   }
 }
+
+type Seat = Int where 0 <= it < 7
+
+// The rivals that count toward a verdict by README.md's rule, and how many it takes.
+fn plain_case_for(
+  candidate: Size,
+  verdict: Verdict,
+  verdicts: [Verdict?],
+  places: Size,
+  clear: [(Size, Size)],
+) -> (List<Size>, Int) {
+  (other, total) = if verdict == :won {
+    (Verdict.lost, verdicts.size - places)
+  } else {
+    (Verdict.won, places)
+  }
+
+  rivals = List.filled_by(verdicts.size, rival => Size(rival)).filter(rival => {
+    pair = if verdict == :won { (candidate, rival) } else { (rival, candidate) }
+    rival != candidate and verdicts[rival] != other and clear.has(pair)
+  })
+
+  (rivals, total - verdicts.count(each => each == other))
+}
+
+test "each decision names all its rivals, and none that the bounds allow is left" (
+  pairs: List<(Seat, Seat)>,
+) {
+  places = Size(each(1..=6))
+  clear = pairs.map(((a, b)) => (Size(a), Size(b)))
+  standings = settled(7, places, clear)
+  var verdicts = List<Verdict?>.filled(7, none)
+  for made in standings.decisions {
+    (rivals, needed) = plain_case_for(made.candidate, made.verdict, verdicts, places, clear)
+    expect made.rivals_needed == needed
+    expect made.evidence.map(item => if made.verdict == :won { item.behind } else { item.ahead })
+      == rivals
+    verdicts[made.candidate] = made.verdict
+  }
+
+  is_last_place = verdicts.count(each => each == Verdict.won) == places - 1
+  for candidate in standings.survivors() {
+    (ahead, to_drop) = plain_case_for(candidate, :lost, verdicts, places, clear)
+    (behind, to_accept) = plain_case_for(candidate, :won, verdicts, places, clear)
+    expect ahead.size < to_drop and to_accept > 0
+    expect behind.size < to_accept or is_last_place
+  }
+}
+
+test "a candidate is dropped as soon as a new winner leaves too few places for it" {
+  expect settled(4, 2, [(0, 1), (0, 2), (1, 3)]).verdicts == [:won, none, none, :lost]
+}
