@@ -155,3 +155,41 @@ test "workers that finish in any order see every rule kept" (setup: Setup) {
   expect alone.outcome().winners[..result.winners.size] == result.winners
   expect alone.outcome().losers[..result.losers.size] == result.losers
 }
+
+data Lost {}
+
+// `run` is the only caller of a costly `measure`, so this counts the calls that it makes.
+test "run measures each trial once, within each budget, and never for a settled candidate" (
+  setup: Setup,
+  extra: u8,
+  lost_call: u8,
+) {
+  first = setup.rules().budget
+  raised = Budget {
+    trials: first.trials + extra,
+    cases: first.cases.map(cases => cases + extra / 8),
+  }
+
+  var race = setup.start(), by_hand = setup.start(), measured = Set<Trial>(), calls = 0
+  for budget in [first, raised] {
+    race.raise_budget(budget)
+    by_hand.raise_budget(budget)
+    while race.state() == :running {
+      race.run(trial => {
+        calls += 1
+        if calls == lost_call { fail Lost {} }
+        expect not measured.has(trial) and by_hand.outcome().unresolved.has(trial.candidate)
+        expect measured.size < budget.trials and trial.case < (budget.cases else Int.max_value())
+        measured.add(trial)
+        expect by_hand.next_trial() == trial
+        by_hand.report(trial, setup.score(trial))
+        setup.score(trial)
+      }) catch _ {
+        expect calls == lost_call
+      }
+    }
+
+    expect by_hand.next_trial() is none and race.outcome() == by_hand.outcome()
+    expect race.outcome().trials == measured.size
+  }
+}
