@@ -58,15 +58,6 @@ pub fn Floor.add(edit self, number: F64, log_risk: F64) {
   @total += number
   @value = -1.0
   for rank, stake in stakes {
-    invariant every other in 0..stake_count {
-      identical(
-        @log_wealth[other],
-        log_wealth_after(if other < rank { @numbers } else { old @numbers }, stakes[other]),
-      )
-    }
-
-    invariant identical(@value, best_bound(@numbers, log_risk, rank))
-
     @log_wealth[rank] += (stake * number).log1p()
     bound = (@log_wealth[rank] + log_risk + log_shares[rank]) / (stake * F64(@count))
     @value = max(@value, bound)

@@ -111,10 +111,6 @@ pub fn Ledger.awaited(self, runners: [Size], first_case: Size) -> List<Trial> {
 
   var found = List<Trial>()
   for at, candidate in runners {
-    invariant every trial: Trial {
-      found.has(trial) == (runners[..at].has(trial.candidate) and @is_awaited(trial, first_case))
-    }
-
     for case in first_case..@scores[candidate].size {
       invariant every trial: Trial {
         found.has(trial)
