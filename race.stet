@@ -218,6 +218,7 @@ pub fn Race.state(self) -> State {
   spec racing = @standings.survivors()
 
   claim (result == :decided) == racing.is_empty()
+  claim result == :running or @pending().is_empty()
   claim if result == :out_of_cases {
     @ledger.budget.cases is some(cases)
       and every candidate in racing { @ledger.has_completed(candidate, cases) }
@@ -255,7 +256,7 @@ pub fn Race.outcome(self) -> Outcome {
     }
   }
 
-  claim result.names == @names
+  claim result.names == @names and result.state == @state()
   claim identical(result.winners, @standings.decisions.filter(made => made.verdict == :won))
   claim identical(result.losers, @standings.decisions.filter(made => made.verdict == :lost))
 
