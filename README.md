@@ -67,18 +67,34 @@ A candidate is dropped when it's clearly behind enough rivals to fill the winnin
 With n candidates, a race holds about 140 n² bytes. Its own work came to 0.1 ms a trial with 1,000 candidates, and under 1 µs with two.
 
 ## What's proved
-- If none of the bounds that a race cites puts a true loser ahead of a true winner, then all its winners and losers are right.
-- Every loser names at least one rival, and each rival that it names has a lower bound above 0 on its lead. No decision is taken back.
+These hold for any number of candidates, any rules and any order of calls.
+
+**Bounds**
+- Every bound that a race cites, or that `lead` gives, is just what the formula in floor.stet gives for the two candidates' reported scores, at an even share of the risk that you stated. That the formula holds at that risk is only tested.
 - No bound takes in a case until both of its candidates have completed it.
-- A candidate that was dropped or accepted is given no new trial, and has none listed as pending.
+
+**Decisions**
+- If none of the bounds that a race cites puts a true loser ahead of a true winner, then all its winners and losers are right.
+- Every loser names at least one rival, and each rival that it names has a lower bound above 0 on its lead. No decision is taken back or changed.
 - Each candidate is a winner, a loser or unresolved, and only one of those. A race is `:decided` only if none is unresolved and every winning place is filled.
-- No trial is handed out twice, and no more are handed out than the budget allows.
-- A score is taken exactly if it's in range, was asked for and isn't a repeat. One that's refused changes nothing.
+- A race is `:out_of_trials` only if its budget can't cover another case, and `:out_of_cases` only if the survivors have completed them all.
+- A printed report begins with "Decided" exactly if the race is `:decided`, and has a line for each piece of evidence. What that line says, and where it stands, are only tested.
+
+**Trials and scores**
+- `next_trial` gives no trial to a candidate that was dropped or accepted, and never gives the same one twice. It keeps to the trials and cases of the budget that you gave last.
+- `raise_budget` takes a budget exactly if it's no smaller. Nothing else changes the budget, and one that's refused changes nothing.
+- `pending` lists just the survivors' trials that were handed out and have no score. A race is `:running` while it lists any, and a running race always has one of those or a trial to give. If `run` returns without failing, the race has ended.
+- A score is taken exactly if it's in range, was asked for and isn't a repeat, and is then kept as it was given. One that's refused changes nothing.
+- `Race.new` refuses just the rules that make no sense, and repeated names.
+
+A proof is about the calls that return, so none rules out a panic or a call that never ends. Those about `run` were made with `Int` standing for your failure type. A copy of a `Race` is a race of its own, and will hand out the same trials again.
 
 ## What's only tested
-- That the bounds hold at the stated confidence. That rests on the argument in floor.stet, and on floating-point arithmetic. Tests work out the exact error rate for streams of two values, count the mistakes in hundreds of simulated races, and recompute each cited bound from the scores.
-- That a race keeps going until it's decided or its budget can't cover another case, and that it takes few trials.
-- That the order in which scores come back doesn't change a decision.
-- The checks on `Rules` and on a raised budget, and the printed report.
+- That the formula's bounds hold at the stated confidence. That rests on the argument in floor.stet, on its table of stakes and shares, and on floating-point arithmetic. Tests work out the exact error rate for streams of two values, and for races of up to twelve candidates at risks down to one in a billion. They also count the mistakes in hundreds of simulated races, and recompute the bounds in another way.
+- That a decision is made as soon as the bounds allow and names every rival that counts, and that a race takes few trials.
+- That `run` calls `measure` once for each trial that `next_trial` would give, and again only if that call failed or its score was refused.
+- That the order in which scores come back doesn't change a decision, and that `cases_at_once` is kept to.
+- The rest of the printed report, including that its bounds are rounded outward, and which reason a refusal gives.
 
-`lead` checks at run time that it's given two different candidates of the race, and panics otherwise.
+## What's checked at run time
+`lead` checks that it's given two different candidates of the race, and panics otherwise. Printing an `Outcome` that you've edited panics if it has a candidate with no name.

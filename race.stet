@@ -64,16 +64,19 @@ pub type Race {
         and identical(@leads.seen(a, b), @ledger.differences(a, b, @leads.cases(a, b), @leads.span))
     }
   }
+  // No two survivors have skipped a case.
   claim every a, a_verdict in @standings.verdicts {
     every b, b_verdict in @standings.verdicts {
       if a != b and a_verdict is none and b_verdict is none { @leads.cases(a, b) == @compared }
     }
   }
+  // Each bound that's cited can be worked out again from the scores.
   claim every made in @standings.decisions {
     every item in made.evidence {
       is_from_scores(item.lead, item.ahead, item.behind, @ledger, @rules, @names.size)
     }
   }
+  // These two keep a race from stalling.
   claim @rules.cases_at_once >= 1
   claim every pub method {
     if (old self).is_up_to_date() { @is_up_to_date() }
