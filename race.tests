@@ -114,6 +114,17 @@ test "run carries on from a trial that failed, without paying for it twice" {
   expect race.outcome() == steady_race(usual, scores).outcome()
 }
 
+test "run finishes a batch that was handed out in no more trials than the race needs" {
+  var race = Race.new(three, Rules { ..usual, cases_at_once: 300 }), calls = 0
+  _ = race.hand_out_all()
+  race.run(trial => {
+    calls += 1
+    [0.5, 0.0, 1.0][trial.candidate]
+  })
+
+  expect race.state() == :decided and calls == 9 + 15 + 15
+}
+
 test "run stops at a score that's out of range" {
   var race = Race.new(three, usual)
   expect race.run(_ => 2.0) fails :out_of_range(Trial { candidate: 0, case: 0 }, _)
