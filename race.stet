@@ -185,6 +185,11 @@ pub fn Race.pending(self) -> List<Trial> {
     }
   }
 
+  // A case may settle a candidate, and so make its later trials needless.
+  claim every j in 0..result.size {
+    every i in 0..j { result[i].case <= result[j].case }
+  }
+
   @ledger.awaited(@standings.survivors(), @compared)
 }
 

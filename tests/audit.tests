@@ -46,7 +46,8 @@ fn Setup.rules(self) -> Rules {
   }
 }
 
-fn Setup.start(self) -> Race { Race.new(List.filled_by(@candidates, n => "c{n}"), @rules()) }
+fn Setup.names(self) -> List<Text> { List.filled_by(@candidates, n => "c{n}") }
+fn Setup.start(self) -> Race { Race.new(@names(), @rules()) }
 
 // A level of the candidate's own, which may tie with another's, plus noise.
 fn Setup.score(self, trial: Trial) -> F64 {
@@ -191,5 +192,41 @@ test "run measures each trial once, within each budget, and never for a settled 
 
     expect by_hand.next_trial() is none and race.outcome() == by_hand.outcome()
     expect race.outcome().trials == measured.size
+  }
+}
+
+// Workers take trials and score some of them, and are then lost with the rest.
+fn Setup.abandoned(self, cases_at_once: Size, steps: Int) -> Race {
+  var race = Race.new(@names(), Rules { ..@rules(), cases_at_once })
+  var rng = random.new(@seed), running = List<Trial>()
+  for _ in 0..steps {
+    while race.next_trial() is some(trial) { running.push(trial) }
+    if running.is_empty() { break }
+    trial = running.swap_remove(rng.below(running.size))
+    race.report(trial, @score(trial))
+  }
+
+  race
+}
+
+test "finishing what workers left takes no trial that a race without them would skip" (
+  setup: Setup,
+  steps: u8,
+) {
+  var alone = setup.start(), needed = Set<Trial>()
+  alone.run(trial => {
+    needed.add(trial)
+    setup.score(trial)
+  })
+
+  var by_run = setup.abandoned(Size(each(setup.cases_at_once, 40)), steps), by_hand = copy by_run
+  by_run.run(trial => {
+    expect needed.has(trial)
+    setup.score(trial)
+  })
+
+  while by_hand.pending().first() is some(trial) {
+    expect needed.has(trial)
+    by_hand.report(trial, setup.score(trial))
   }
 }
