@@ -103,27 +103,47 @@ pub fn Ledger.scores_on(self, runners: [Size], case: Size) -> List<F64>? {
   found
 }
 
-// The runners' trials that are handed out but not scored, from first_case on.
+// The runners' trials that are handed out but not scored, from first_case on, earliest case first.
 pub fn Ledger.awaited(self, runners: [Size], first_case: Size) -> List<Trial> {
   claim every trial: Trial {
-    result.has(trial) == (runners.has(trial.candidate) and @is_awaited(trial, first_case))
+    result.has(trial)
+      == (runners.has(trial.candidate) and trial.case >= first_case and @is_unscored(trial))
   }
 
+  claim is_in_case_order(result)
+
   var found = List<Trial>()
-  for at, candidate in runners {
-    for case in first_case..@scores[candidate].size {
+  for case in first_case..@cases_begun(runners) {
+    for at, candidate in runners {
+      invariant is_in_case_order(found) and every trial in found { trial.case <= case }
       invariant every trial: Trial {
         found.has(trial)
-          == ((runners[..at].has(trial.candidate)
-              or (trial.candidate == candidate and trial.case < case))
-            and @is_awaited(trial, first_case))
+          == (((runners.has(trial.candidate) and first_case <= trial.case < case)
+              or (runners[..at].has(trial.candidate) and trial.case == case))
+            and @is_unscored(trial))
       }
 
-      if @scores[candidate][case] is none { found.push(Trial { candidate, case }) }
+      if @is_awaited(Trial { candidate, case }) { found.push(Trial { candidate, case }) }
     }
   }
 
   found
+}
+
+// How many cases have been handed out to at least one of the runners.
+fn Ledger.cases_begun(self, runners: [Size]) -> Size {
+  claim every runner in runners { @scores[runner].size <= result }
+
+  var most: Size = 0
+  for runner in runners { most = max(most, @scores[runner].size) }
+  most
+}
+
+fn Ledger.is_awaited(self, trial: Trial) -> Bool {
+  claim result == @is_unscored(trial)
+
+  row = @scores[trial.candidate]
+  trial.case < row.size and row[trial.case] is none
 }
 
 // The claims are written in terms of these definitions.
@@ -144,8 +164,14 @@ pub spec fn Ledger.is_scored(self, trial: Trial) -> Bool {
   @was_asked(trial) and @scores[trial.candidate][trial.case] is not none
 }
 
-spec fn Ledger.is_awaited(self, trial: Trial, first_case: Int) -> Bool {
-  trial.case >= first_case and @was_asked(trial) and not @is_scored(trial)
+spec fn Ledger.is_unscored(self, trial: Trial) -> Bool {
+  @was_asked(trial) and not @is_scored(trial)
+}
+
+pub spec fn is_in_case_order(trials: [Trial]) -> Bool {
+  every j in 0..trials.size {
+    every i in 0..j { trials[i].case <= trials[j].case }
+  }
 }
 
 // Whether the candidate has a score for each of the cases 0..cases.

@@ -168,8 +168,8 @@ pub fn Race.report(edit self, trial: Trial, score: F64) fails Refusal {
   while @compare_next_case() { @settle() }
 }
 
-// The trials that were handed out and whose scores the race still needs. A trial can't be skipped,
-// as that could hide a candidate's bad cases. If one is lost, run it again.
+// The trials that were handed out and whose scores the race still needs, earliest case first. A
+// trial can't be skipped, as that could hide a candidate's bad cases. If one is lost, run it again.
 pub fn Race.pending(self) -> List<Trial> {
   claim every trial in result {
     @ledger.was_asked(trial)
@@ -186,9 +186,7 @@ pub fn Race.pending(self) -> List<Trial> {
   }
 
   // A case may settle a candidate, and so make its later trials needless.
-  claim every j in 0..result.size {
-    every i in 0..j { result[i].case <= result[j].case }
-  }
+  claim ledger.is_in_case_order(result)
 
   @ledger.awaited(@standings.survivors(), @compared)
 }
