@@ -130,6 +130,27 @@ pub fn Ledger.awaited(self, runners: [Size], first_case: Size) -> List<Trial> {
   found
 }
 
+// The first trial that `awaited` would list. It stops there, as the rest may be a long backlog.
+pub fn Ledger.first_awaited(self, runners: [Size], first_case: Size) -> Trial? {
+  claim if result is some(first) {
+    runners.has(first.candidate) and first.case >= first_case and @is_unscored(first)
+  }
+
+  claim every trial: Trial {
+    if runners.has(trial.candidate) and trial.case >= first_case and @is_unscored(trial) {
+      result is some(first) and first.case <= trial.case
+    }
+  }
+
+  for case in first_case..@cases_begun(runners) {
+    if runners.first_where(candidate => @is_awaited(Trial { candidate, case })) is some(candidate) {
+      return Trial { candidate, case }
+    }
+  }
+
+  none
+}
+
 // How many cases have been handed out to at least one of the runners.
 fn Ledger.cases_begun(self, runners: [Size]) -> Size {
   claim every runner in runners { @scores[runner].size <= result }

@@ -196,7 +196,11 @@ pub fn Race.pending(self) -> List<Trial> {
 pub fn Race.run<E>(edit self, measure: fn(Trial) -> F64 fails E) fails E | Refusal {
   claim if succeeds and (old self).is_up_to_date() { @state() != :running }
 
-  while (@pending().first() else @next_trial()) is some(trial) { @report(trial, measure(trial)) }
+  while (@first_pending() else @next_trial()) is some(trial) {
+    invariant if (old self).is_up_to_date() { @is_up_to_date() }
+
+    @report(trial, measure(trial))
+  }
 }
 
 // Replaces the budget with one that's at least as large, so that an unresolved race can go on.
@@ -236,7 +240,7 @@ pub fn Race.state(self) -> State {
 
   survivors = @standings.survivors()
   if survivors.is_empty() { return :decided }
-  if not @pending().is_empty() or @ledger.upcoming(survivors) is not none { return :running }
+  if @first_pending() is not none or @ledger.upcoming(survivors) is not none { return :running }
   if @ledger.budget.cases == @compared { :out_of_cases } else { :out_of_trials }
 }
 
@@ -284,6 +288,12 @@ pub fn Race.outcome(self) -> Outcome {
     unresolved: @standings.survivors(),
     trials: @ledger.spent,
   }
+}
+
+fn Race.first_pending(self) -> Trial? {
+  claim (result is none) == @pending().is_empty()
+
+  @ledger.first_awaited(@standings.survivors(), @compared)
 }
 
 // Returns false if some survivor has yet to complete the next case, or none is left.
