@@ -22,6 +22,10 @@ test "a range has to have a finite width that isn't 0" {
   expect Rules { ..usual, worst_score, best_score }.check(pair) fails :score_range
 }
 
+test "a range that's too narrow for its bounds to be written in is refused" {
+  expect Rules { ..usual, best_score: each(5e-324, -5e-324) }.check(pair) fails :score_range
+}
+
 test "a range includes its ends, whichever is better" {
   rules = each(usual, Rules { ..usual, worst_score: 1.0, best_score: 0.0 })
   expect [0.0, 0.5, 1.0].all(score => rules.allows(score))
