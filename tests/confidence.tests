@@ -1,5 +1,5 @@
 // Holds many races whose true means are known, and counts the mistakes. The seeds are fixed.
-import race { Budget, Race, Rules, Trial }
+import race { BadRules, Budget, Race, Rules, Trial }
 import random
 
 const names: List<Text> = ["a", "b", "c"]
@@ -56,4 +56,28 @@ fn shared_difficulty_score(seed: Int, trial: Trial) -> F64 {
   var shared = random.stream(seed, trial.case * 11 + 10)
   var own = random.stream(seed, trial.case * 11 + trial.candidate)
   0.05 * F64(trial.candidate) + 0.4 * shared.float() + 0.1 * own.float()
+}
+
+// The first candidate wins 3 cases in 10 and ties the rest.
+fn race_over(best_score: F64) -> Race {
+  var race = Race.new(["a", "b"], Rules { ..usual, best_score })
+  race.run(trial => if trial.candidate == 0 and trial.case % 10 < 3 { best_score } else { 0.0 })
+  race
+}
+
+test "a range of any size is refused, or gives the same race as a range of 1" {
+  expected = race_over(1.0).lead(0, 1)
+  sign = each(1.0, -1.0)
+  for exponent in -1074..=1023 {
+    width = (1.0).ldexp(exponent)
+    race = race_over(width * sign) catch BadRules(_) {
+      expect width < 1e-307
+      continue
+    }
+
+    lead = race.lead(0, 1)
+    expect race.state() == :decided and lead.cases == expected.cases
+    expect (lead.low / width).is_near(expected.low, 1e-15)
+    expect (lead.high / width).is_near(expected.high, 1e-15)
+  }
 }
