@@ -18,10 +18,12 @@
 - A case is compared once all the survivors have completed it and every case before it. So one missing score holds up the race, which hands out no more than `cases_at_once` cases meanwhile.
 - A case isn't begun unless the budget covers it for every survivor, so a few trials may be left over.
 - A trial is charged when it's handed out. Running a pending trial again costs nothing more.
+- Pending trials are listed, and run by `run`, earliest case first. One that an earlier case makes needless isn't run.
 - A winner that's accepted early gets no new trials either.
 - A score that comes after its candidate was accepted or dropped is taken, and has no effect.
 - The last winning place is only given once all the losers are known, so that each loser has a rival to name.
 - If there are as many places as candidates, they all win with no trials. More places than that, or none, is refused.
+- A range of scores that's narrower than about 2.2e-308 is refused, since its bounds would lose their precision.
 - Two candidates can't have the same name.
 - A budget can be raised, but not lowered.
 - If the trials and the cases run out together, the state is `:out_of_cases`.

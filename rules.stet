@@ -24,7 +24,7 @@ pub BadRules is Shown {
   fn text(self) -> Text {
     match self {
       :winners => "winners must be from 1 to the number of candidates"
-      :score_range => "worst_score and best_score must differ by a finite amount"
+      :score_range => "worst_score and best_score must differ by a finite amount, above 2.3e-308"
       :confidence => "confidence must be above 0 and below 1"
       :cases_at_once => "cases_at_once must be at least 1"
       :repeated_name(name) => "two candidates are named {name}"
@@ -36,7 +36,9 @@ pub fn Rules.check(self, names: [Text]) fails BadRules {
   claim succeeds == @make_sense_for(names)
 
   if not 1 <= @winners <= names.size { fail :winners }
-  if not @span().is_finite() or @span() == 0.0 { fail :score_range }
+
+  // A bound is a fraction of the range, so a subnormal range could round it past the true lead.
+  if not @span().is_finite() or @span().abs() < F64.smallest_normal() { fail :score_range }
   if not 0.0 < @confidence < 1.0 { fail :confidence }
   if @cases_at_once == 0 { fail :cases_at_once }
 
@@ -61,7 +63,7 @@ pub spec fn Rules.make_sense_for(self, names: [Text]) -> Bool {
   width = @best_score - @worst_score
   1 <= @winners <= names.size
     and width.is_finite()
-    and width != 0.0
+    and width.abs() >= F64.smallest_normal()
     and 0.0 < @confidence < 1.0
     and @cases_at_once >= 1
     and every j in 0..names.size {
