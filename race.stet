@@ -70,6 +70,14 @@ pub type Race {
       if a != b and a_verdict is none and b_verdict is none { @leads.cases(a, b) == @compared }
     }
   }
+  // The survivors are asked for the same cases, and each gets a case before any gets the next.
+  claim every a, a_verdict in @standings.verdicts {
+    every b, b_verdict in @standings.verdicts {
+      if a_verdict is none and b_verdict is none {
+        @ledger.scores[a].size <= @ledger.scores[b].size + 1
+      }
+    }
+  }
   // Each bound that's cited can be worked out again from the scores.
   claim every made in @standings.decisions {
     every item in made.evidence {
@@ -147,6 +155,10 @@ pub fn Race.next_trial(edit self) -> Trial? {
 
   claim @ledger.spent <= old @ledger.budget.trials
   claim if result is some(trial) and old @ledger.budget.cases is some(cases) { trial.case < cases }
+  claim if result is some(trial) { trial.case < @compared + @rules.cases_at_once }
+
+  // A race that says it has ended asks for nothing more.
+  claim if result is not none { (old self).state() == :running }
 
   @ledger.hand_out(@standings.survivors(), @compared + @rules.cases_at_once)
 }
@@ -196,7 +208,7 @@ pub fn Race.pending(self) -> List<Trial> {
 pub fn Race.run<E>(edit self, measure: fn(Trial) -> F64 fails E) fails E | Refusal {
   claim if succeeds and (old self).is_up_to_date() { @state() != :running }
 
-  while (@first_pending() else @next_trial()) is some(trial) {
+  while @needed_trial() is some(trial) {
     invariant if (old self).is_up_to_date() { @is_up_to_date() }
 
     @report(trial, measure(trial))
@@ -288,6 +300,18 @@ pub fn Race.outcome(self) -> Outcome {
     unresolved: @standings.survivors(),
     trials: @ledger.spent,
   }
+}
+
+// The trial for `run` to measure, or none if the race has ended.
+fn Race.needed_trial(edit self) -> Trial? {
+  // It's on the very next case to be compared, so no other score could have made it needless.
+  claim if result is some(trial) {
+    @pending().has(trial) and if (old self).is_up_to_date() { trial.case == @compared }
+  }
+
+  claim if result is none and (old self).is_up_to_date() { @state() != :running }
+
+  @first_pending() else @next_trial()
 }
 
 fn Race.first_pending(self) -> Trial? {
