@@ -50,6 +50,8 @@ pub fn Floor.new() -> Floor {
 // Takes in a number from -1 to 1. log_risk is the natural logarithm of the chance that the bound is
 // ever too high, and has to be the same on every call.
 pub fn Floor.add(edit self, number: F64, log_risk: F64) {
+  proved require @count < Size.largest()
+
   claim identical(@numbers, old @numbers + [number])
   claim identical(@value, lower_bound(@numbers, log_risk))
 

@@ -45,6 +45,8 @@ pub fn Leads.new(candidates: Size, span: F64, risk: F64) -> Leads {
 // Takes in one case, on which each of the runners got the score at the same position.
 pub fn Leads.add_case(edit self, runners: [Size], scores: [F64]) {
   require runners.size == scores.size
+  proved require every runner in runners { runner < @candidates() }
+  proved require every a: Size, b: Size { @cases(a, b) < Size.largest() }
   proved require every j in 0..runners.size {
     every i in 0..j { runners[i] < runners[j] }
   }
@@ -81,6 +83,8 @@ pub fn Leads.add_case(edit self, runners: [Size], scores: [F64]) {
 }
 
 pub fn Leads.get(self, candidate: Size, rival: Size) -> Lead {
+  require candidate < @floors.size, rival < @floors.size
+
   claim result.cases == @cases(candidate, rival)
   claim result.is_from(@seen(candidate, rival), @seen(rival, candidate), @span, @log_risk)
 

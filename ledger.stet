@@ -39,6 +39,7 @@ pub type Ledger {
   pub readonly scores: List<List<F64?>>,
 }
   claim @spent == @scores.sum(row => row.size) and @spent <= @budget.trials
+  claim every row in @scores { row.size <= @spent }
   claim if @budget.cases is some(cases) {
     every row in @scores { row.size <= cases }
   }
@@ -57,6 +58,8 @@ pub fn Ledger.raise(edit self, budget: Budget) fails BudgetLowered {
 // A case is only begun if the budget covers it for every runner, since it's no use unless they all
 // complete it.
 pub fn Ledger.upcoming(self, runners: [Size]) -> Trial? {
+  proved require @has_all(runners)
+
   candidate = try runners.min_by(runner => @scores[runner].size)
   case = @scores[candidate].size
   if @budget.cases is some(cases) and case >= cases { return none }
@@ -66,6 +69,8 @@ pub fn Ledger.upcoming(self, runners: [Size]) -> Trial? {
 
 // Hands out the upcoming trial, if there is one and its case comes before `end`.
 pub fn Ledger.hand_out(edit self, runners: [Size], end: Int) -> Trial? {
+  proved require @has_all(runners)
+
   trial = try @upcoming(runners)
   if trial.case >= end { return none }
   @scores[trial.candidate].push(none)
@@ -87,6 +92,8 @@ pub fn Ledger.record(edit self, trial: Trial, score: F64) fails Refusal {
 
 // Each runner's score on a case, or none unless they have all completed it.
 pub fn Ledger.scores_on(self, runners: [Size], case: Size) -> List<F64>? {
+  proved require @has_all(runners)
+
   claim (result is not none)
     == every runner in runners { @is_scored(Trial { candidate: runner, case }) }
   claim if result is some(scores) {
@@ -105,6 +112,8 @@ pub fn Ledger.scores_on(self, runners: [Size], case: Size) -> List<F64>? {
 
 // The runners' trials that are handed out but not scored, from first_case on, earliest case first.
 pub fn Ledger.awaited(self, runners: [Size], first_case: Size) -> List<Trial> {
+  proved require @has_all(runners)
+
   claim every trial: Trial {
     result.has(trial)
       == (runners.has(trial.candidate) and trial.case >= first_case and @is_unscored(trial))
@@ -132,6 +141,8 @@ pub fn Ledger.awaited(self, runners: [Size], first_case: Size) -> List<Trial> {
 
 // The first trial that `awaited` would list. It stops there, as the rest may be a long backlog.
 pub fn Ledger.first_awaited(self, runners: [Size], first_case: Size) -> Trial? {
+  proved require @has_all(runners)
+
   claim if result is some(first) {
     runners.has(first.candidate) and first.case >= first_case and @is_unscored(first)
   }
@@ -153,6 +164,8 @@ pub fn Ledger.first_awaited(self, runners: [Size], first_case: Size) -> Trial? {
 
 // How many cases have been handed out to at least one of the runners.
 fn Ledger.cases_begun(self, runners: [Size]) -> Size {
+  proved require @has_all(runners)
+
   claim every runner in runners { @scores[runner].size <= result }
 
   var most: Size = 0
@@ -161,6 +174,8 @@ fn Ledger.cases_begun(self, runners: [Size]) -> Size {
 }
 
 fn Ledger.is_awaited(self, trial: Trial) -> Bool {
+  require trial.candidate < @scores.size
+
   claim result == @is_unscored(trial)
 
   row = @scores[trial.candidate]
@@ -175,6 +190,10 @@ pub spec fn Budget.is_at_least(self, other: Budget) -> Bool {
     (some(_), none) => false
     (some(cases), some(other_cases)) => cases >= other_cases
   }
+}
+
+pub spec fn Ledger.has_all(self, runners: [Size]) -> Bool {
+  every runner in runners { runner < @scores.size }
 }
 
 pub spec fn Ledger.was_asked(self, trial: Trial) -> Bool {

@@ -113,6 +113,8 @@ pub type Race {
 
 // A candidate's number is its position in names.
 pub fn Race.new(names: [Text], rules: Rules) -> Race fails BadRules {
+  claim never panics except [Race.settle]
+  claim terminates
   claim succeeds == rules.make_sense_for(names)
   claim if succeeds {
     result.names == names
@@ -139,6 +141,8 @@ pub fn Race.new(names: [Text], rules: Rules) -> Race fails BadRules {
 // Hands out a trial to run, and charges it to the budget. Returns none if the race has ended, or
 // has to wait for the scores of pending trials.
 pub fn Race.next_trial(edit self) -> Trial? {
+  claim never panics
+  claim terminates
   claim if result is some(trial) {
     (every made in @standings.decisions { made.candidate != trial.candidate })
       and not (old @ledger).was_asked(trial)
@@ -170,6 +174,7 @@ pub fn Race.report(edit self, trial: Trial, score: F64) fails Refusal {
   spec best = (old @rules).best_score
   spec is_in_range = worst <= score <= best or best <= score <= worst
 
+  claim never panics except [Race.settle]
   claim succeeds
     == (is_in_range and (old @ledger).was_asked(trial) and not (old @ledger).is_scored(trial))
   claim if succeeds { @ledger.is_scored(trial) } else { identical(self, old self) }
@@ -183,6 +188,8 @@ pub fn Race.report(edit self, trial: Trial, score: F64) fails Refusal {
 // The trials that were handed out and whose scores the race still needs, earliest case first. A
 // trial can't be skipped, as that could hide a candidate's bad cases. If one is lost, run it again.
 pub fn Race.pending(self) -> List<Trial> {
+  claim never panics
+  claim terminates
   claim every trial in result {
     @ledger.was_asked(trial)
       and not @ledger.is_scored(trial)
@@ -218,6 +225,8 @@ pub fn Race.run<E>(edit self, measure: fn(Trial) -> F64 fails E) fails E | Refus
 // Replaces the budget with one that's at least as large, so that an unresolved race can go on.
 // Deciding to do that after seeing the outcome costs no confidence.
 pub fn Race.raise_budget(edit self, budget: Budget) fails BudgetLowered {
+  claim never panics
+  claim terminates
   claim succeeds == budget.is_at_least(old @ledger.budget)
   claim if succeeds { @ledger.budget == budget } else { identical(self, old self) }
 
@@ -229,6 +238,8 @@ pub fn Race.raise_budget(edit self, budget: Budget) fails BudgetLowered {
 pub fn Race.lead(self, candidate: Size, rival: Size) -> Lead {
   require candidate < @names.size, rival < @names.size, candidate != rival
 
+  claim never panics
+  claim terminates
   claim result.cases == @leads.cases(candidate, rival)
   claim both_completed(@ledger, candidate, rival, result.cases)
   claim is_from_scores(result, candidate, rival, @ledger, @rules, @names.size)
@@ -239,6 +250,8 @@ pub fn Race.lead(self, candidate: Size, rival: Size) -> Lead {
 pub fn Race.state(self) -> State {
   spec racing = @standings.survivors()
 
+  claim never panics
+  claim terminates
   claim (result == :decided) == racing.is_empty()
   claim result == :running or @pending().is_empty()
   claim if result == :out_of_cases {
@@ -258,6 +271,8 @@ pub fn Race.state(self) -> State {
 
 // This may be read at any time, and as often as you like, at no cost in confidence.
 pub fn Race.outcome(self) -> Outcome {
+  claim never panics
+  claim terminates
   claim every candidate in 0..@names.size {
     result.winners.count(made => made.candidate == candidate)
         + result.losers.count(made => made.candidate == candidate)
@@ -277,6 +292,10 @@ pub fn Race.outcome(self) -> Outcome {
         and is_from_scores(item.lead, item.ahead, item.behind, @ledger, @rules, @names.size)
     }
   }
+
+  // Printing it can't panic for want of a name.
+  claim every made in result.winners + result.losers { made.candidate < @names.size }
+  claim every candidate in result.unresolved { candidate < @names.size }
 
   claim result.names == @names and result.state == @state()
   claim identical(result.winners, @standings.decisions.filter(made => made.verdict == :won))
@@ -311,6 +330,20 @@ fn Race.needed_trial(edit self) -> Trial? {
 
   claim if result is none and (old self).is_up_to_date() { @state() != :running }
 
+  // At most, it hands out a trial.
+  claim identical(self, Race { ..old self, ledger: @ledger })
+    and @ledger.budget == old @ledger.budget
+  claim @is_up_to_date() == (old self).is_up_to_date()
+  claim every trial: Trial {
+    if (old @ledger).was_asked(trial) {
+      @ledger.was_asked(trial)
+        and identical(
+          @ledger.scores[trial.candidate][trial.case],
+          old @ledger.scores[trial.candidate][trial.case],
+        )
+    }
+  }
+
   @first_pending() else @next_trial()
 }
 
@@ -330,7 +363,11 @@ fn Race.compare_next_case(edit self) -> Bool {
   true
 }
 
+// `never panics` makes an exception of this. The prover checks the closure for any two numbers, so
+// it can't see that it's only given candidates.
 fn Race.settle(edit self) {
+  claim terminates
+
   @standings.settle((candidate, rival) => @leads.get(candidate, rival))
 }
 

@@ -41,6 +41,7 @@ pub type Standings {
     @decisions.count(made => made.candidate == candidate) == if verdict is none { 0 } else { 1 }
   }
   claim @decisions.count(made => made.verdict == :won) == tally(@verdicts, :won)
+  claim @decisions.size == tally(@verdicts, :won) + tally(@verdicts, :lost)
   claim every made in @decisions { made.is_supported(@verdicts.size) }
   // A verdict can only be wrong if some bound that was cited is wrong.
   claim every truth: [Verdict] {
@@ -85,6 +86,7 @@ pub fn Standings.settle(edit self, lead: pure fn(Size, Size) -> Lead) {
   // A decision lowers the number of rivals that others need, so it may allow more.
   loop {
     invariant cite_from(old @decisions.size, @decisions, lead)
+    decreases @verdicts.size - @decisions.size
 
     decided = @decisions.size
     @sweep(:lost, lead)
