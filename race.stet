@@ -179,6 +179,8 @@ pub fn Race.report(edit self, trial: Trial, score: F64) fails Refusal {
     == (is_in_range and (old @ledger).was_asked(trial) and not (old @ledger).is_scored(trial))
   claim if succeeds { @ledger.is_scored(trial) } else { identical(self, old self) }
   claim if succeeds { identical(@ledger.score(trial.candidate, trial.case), score) }
+  claim (fails :out_of_range(_, _)) == not is_in_range
+  claim (fails :already_scored(_)) == (is_in_range and (old @ledger).is_scored(trial))
 
   if not @rules.allows(score) { fail :out_of_range(trial, score) }
   @ledger.record(trial, score)

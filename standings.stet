@@ -82,6 +82,9 @@ pub fn Standings.settle(edit self, lead: pure fn(Size, Size) -> Lead) {
   claim every i, verdict in old @verdicts { verdict is none or @verdicts[i] == verdict }
   claim is_start_of(old @decisions, @decisions)
   claim cite_from(old @decisions.size, @decisions, lead)
+  claim every candidate in 0..@verdicts.size {
+    not @is_due(candidate, :lost, lead) and not @is_due(candidate, :won, lead)
+  }
 
   // A decision lowers the number of rivals that others need, so it may allow more.
   loop {
@@ -97,9 +100,17 @@ pub fn Standings.settle(edit self, lead: pure fn(Size, Size) -> Lead) {
 
 fn Standings.sweep(edit self, verdict: Verdict, lead: pure fn(Size, Size) -> Lead) {
   claim is_start_of(old @decisions, @decisions) and cite_from(old @decisions.size, @decisions, lead)
+  claim if @decisions.size == old @decisions.size {
+    identical(self, old self)
+      and every candidate in 0..@verdicts.size { not @is_due(candidate, verdict, lead) }
+  }
 
   for candidate in 0..@verdicts.size {
     invariant cite_from(old @decisions.size, @decisions, lead)
+    invariant if @decisions.size == old @decisions.size {
+      identical(self, old self)
+        and every earlier in 0..candidate { not @is_due(earlier, verdict, lead) }
+    }
 
     @try_to_decide(candidate, verdict, lead)
   }
@@ -149,6 +160,7 @@ fn Standings.evidence_for(
   lead: pure fn(Size, Size) -> Lead,
 ) -> List<Evidence> {
   claim is_evidence_for(result, candidate, verdict, @verdicts.size)
+  claim result.size == @clear_rivals(candidate, verdict, @verdicts.size, lead)
   claim every evidence in result {
     @verdicts[evidence.rival(verdict)] != opposite(verdict)
       and identical(evidence.lead, lead(evidence.ahead, evidence.behind))
@@ -157,6 +169,7 @@ fn Standings.evidence_for(
   var found = List<Evidence>()
   for rival in 0..@verdicts.size {
     invariant every earlier in found { earlier.rival(verdict) < rival }
+    invariant found.size == @clear_rivals(candidate, verdict, rival, lead)
 
     // That rival's place is no longer among the open ones, so it mustn't be counted twice.
     if rival == candidate or @verdicts[rival] == opposite(verdict) { continue }
@@ -176,6 +189,41 @@ fn opposite(verdict: Verdict) -> Verdict {
 
 pub spec fn tally(verdicts: [Verdict?], verdict: Verdict) -> Int {
   verdicts.count(other => other == verdict)
+}
+
+// Whether a survivor should get this verdict now, by README.md's rule.
+spec fn Standings.is_due(
+  self,
+  candidate: Size,
+  verdict: Verdict,
+  lead: pure fn(Size, Size) -> Lead,
+) -> Bool {
+  to_win = @places - tally(@verdicts, :won)
+  to_lose = @verdicts.size - @places - tally(@verdicts, :lost)
+  rivals = @clear_rivals(candidate, verdict, @verdicts.size, lead)
+  candidate < @verdicts.size and @verdicts[candidate] is none and match verdict {
+    :lost => to_lose > 0 and rivals >= to_win
+    :won => to_lose == 0 or (to_win > 1 and rivals >= to_lose)
+  }
+}
+
+// How many of the rivals 0..end count toward the verdict.
+spec fn Standings.clear_rivals(
+  self,
+  candidate: Size,
+  verdict: Verdict,
+  end: Int,
+  lead: pure fn(Size, Size) -> Lead,
+) -> Int {
+  range_list(0, end).count(number => {
+    Size.of(number) is some(rival)
+      and rival < @verdicts.size
+      and rival != candidate
+      and match verdict {
+        :won => @verdicts[rival] != Verdict.lost and lead(candidate, rival).low > 0.0
+        :lost => @verdicts[rival] != Verdict.won and lead(rival, candidate).low > 0.0
+      }
+  })
 }
 
 pub spec fn is_start_of(earlier: [Decision], later: [Decision]) -> Bool {
