@@ -65,3 +65,43 @@ test "the chance of ever being too high is within the risk" {
 test "a fair share of the risk is used, so the bound isn't needlessly wide" {
   expect chance_of_error(-1.0, 1.0, 0.5, 0.2, 150) > 0.08
 }
+
+// The same for a list of `highs` highs and `lows` lows that's taken in a shuffled order. Those
+// aren't independent draws, so the argument in floor.stet doesn't cover them.
+fn chance_of_error_in_list(low: F64, high: F64, highs: Size, lows: Size, risk: F64) -> F64 {
+  mean = (high * F64(highs) + low * F64(lows)) / F64(highs + lows)
+  var by_highs = Map.of_pairs([(0, (Floor.new(), 1.0))]), wrong = 0.0
+  for left in reverse 1..=highs + lows {
+    var next = Map<Int, (Floor, F64)>()
+    for seen, (before, chance) in by_highs {
+      for (number, ways, now_seen) in [
+        (high, highs - seen, seen + 1),
+        (low, left - highs + seen, seen),
+      ] {
+        if ways == 0 { continue }
+        var after = copy before
+        after.add(number, risk.ln())
+        share = chance * F64(ways) / F64(left)
+        if after.value > mean {
+          wrong += share
+        } else {
+          next.get_or_insert(now_seen, (after, 0.0)).1 += share
+        }
+      }
+    }
+
+    by_highs = next
+  }
+
+  wrong
+}
+
+test "the bound holds for the mean of a shuffled list, all the way to its end" {
+  (low, high) = each((-1.0, 1.0), (-1.0, 0.1), (-0.1, 1.0))
+  highs = each(10, 50, 90)
+  risk = each(0.45, 0.025)
+  expect chance_of_error_in_list(low, high, highs, 100 - highs, risk) <= risk
+}
+
+// This figure was worked out separately, and shows that the test above can see an error.
+expect chance_of_error_in_list(-1.0, 1.0, 100, 100, 0.45).is_near(0.1526, 1e-4)
