@@ -4,6 +4,10 @@
 - **Should a near tie be settled?** SPEC.md gives no margin within which either candidate would do. So there is none: candidates that tie for the last winning place race until the budget ends, and are reported as unresolved.
 - **What does "best" mean?** It's taken to be the best mean score over the source that the cases are drawn from. The winners aren't ranked among themselves.
 - **What is the budget counted in?** In trials, each of which costs the same, and optionally in cases.
+- **Should `raise_budget` keep a limit on cases that the caller leaves out?** It replaces the whole budget. So after `Budget { trials: 10, cases: 20 }`, raising it to `Budget { trials: 100 }` lifts that limit, and the race asks for case 20 of a list of 20. The alternative is to keep the limit unless it's lifted by name.
+- **Should an elimination name the earlier winners too?** With several places, it names only the rivals for those that were still open. The winners that had taken the others have evidence of their own, and the report doesn't say which came first. The alternative is to list them with each loser.
+- **Should a race be copyable?** It is, which lets a caller keep a snapshot, but each copy hands out the same trials and spends the same budget. The alternative is a `unique type`, which makes a copy a compile error.
+- **Should callers be able to edit an `Outcome`?** They can, for example to sort its winners, and printing one panics if they've left a candidate with no name. The alternative is read-only fields.
 
 ## Rules that must always hold
 1. The chance that a race names any wrong winner or loser, or shows any wrong bound, is within the risk that I stated, however often I look.
@@ -18,7 +22,7 @@
 - A case is compared once all the survivors have completed it and every case before it. So one missing score holds up the race, which hands out no more than `cases_at_once` cases meanwhile.
 - A case isn't begun unless the budget covers it for every survivor, so a few trials may be left over.
 - A trial is charged when it's handed out. Running a pending trial again costs nothing more.
-- Pending trials are listed, and run by `run`, earliest case first. One that an earlier case makes needless isn't run.
+- `run` finishes pending trials earliest case first, and skips any that an earlier case makes needless. Those stay charged.
 - A winner that's accepted early gets no new trials either.
 - A score that comes after its candidate was accepted or dropped is taken, and has no effect.
 - The last winning place is only given once all the losers are known, so that each loser has a rival to name.

@@ -46,11 +46,11 @@ demo/main.stet is a longer example, which picks the best two of six bin-packing 
 | `run(measure)` | Runs one trial at a time until the race ends. If `measure` fails, call it again to carry on |
 | `next_trial()` | Hands out a trial for you to run, or none if the race has ended or is waiting for scores |
 | `report(trial, score)` | Takes a score. Scores may come back in any order |
-| `pending()` | Lists the trials whose scores are still needed |
+| `pending()` | Lists the trials whose scores are still needed, earliest case first |
 | `state()` | Returns `:running`, `:decided`, `:out_of_trials` or `:out_of_cases` |
 | `outcome()` | Lists the `winners`, the `losers` and the `unresolved`, at any time. Each winner and loser has its `evidence` |
 | `lead(a, b)` | Gives the bounds on how much better a is than b, in the scores' units |
-| `raise_budget(budget)` | Lets an unresolved race go on |
+| `raise_budget(budget)` | Lets an unresolved race go on. It replaces the whole budget, so give `cases` again if they can run out |
 
 For parallel workers, call `next_trial` whenever one is free, and `report` whenever one finishes, until `state()` isn't `:running`.
 
@@ -64,7 +64,7 @@ Each ordered pair of candidates has a lower bound on the mean of its differences
 
 A candidate is dropped when it's clearly behind enough rivals to fill the winning places that are still open. It's accepted when it's clearly ahead of enough rivals to fill the losing places, or when those are full. A tie for the last place stays unresolved.
 
-With n candidates, a race holds about 140 n² bytes. Its own work came to 0.1 ms a trial with 1,000 candidates, and under 1 µs with two.
+With n candidates, a race holds about 140 n² bytes, plus its evidence and about 9 bytes for each trial. Its own work came to 0.1 to 0.2 ms a trial with 1,000 candidates, and under 1 µs with two. `pending` looks at every case that's under way, so with a large `cases_at_once`, check `state` after each score instead.
 
 ## What's proved
 These hold for any number of candidates, any rules and any order of calls.
@@ -76,25 +76,33 @@ These hold for any number of candidates, any rules and any order of calls.
 **Decisions**
 - If none of the bounds that a race cites puts a true loser ahead of a true winner, then all its winners and losers are right.
 - Every loser names at least one rival, and each rival that it names has a lower bound above 0 on its lead. No decision is taken back or changed.
+- When a race makes decisions, it makes all those that the bounds allow. That it does so after every case is only tested.
 - Each candidate is a winner, a loser or unresolved, and only one of those. A race is `:decided` only if none is unresolved and every winning place is filled.
 - A race is `:out_of_trials` only if its budget can't cover another case, and `:out_of_cases` only if the survivors have completed them all.
 - A printed report begins with "Decided" exactly if the race is `:decided`, and has a line for each piece of evidence. What that line says, and where it stands, are only tested.
 
 **Trials and scores**
-- `next_trial` gives no trial to a candidate that was dropped or accepted, and never gives the same one twice. It keeps to the trials and cases of the budget that you gave last.
+- `next_trial` gives no trial to a candidate that was dropped or accepted, and never gives the same one twice. It keeps to `cases_at_once`, and to the trials and cases of the budget that you gave last. It gives each survivor a case before it gives any of them the next, and gives nothing unless the race is `:running`.
 - `raise_budget` takes a budget exactly if it's no smaller. Nothing else changes the budget, and one that's refused changes nothing.
-- `pending` lists just the survivors' trials that were handed out and have no score. A race is `:running` while it lists any, and a running race always has one of those or a trial to give. If `run` returns without failing, the race has ended.
-- A score is taken exactly if it's in range, was asked for and isn't a repeat, and is then kept as it was given. One that's refused changes nothing.
+- `pending` lists just the survivors' trials that were handed out and have no score, earliest case first. A race is `:running` while it lists any, and a running race always has one of those or a trial to give.
+- Each trial that `run` picks is a survivor's, has no score, and is on the next case to be compared. If `run` returns without failing, the race has ended.
+- A score is taken exactly if it's in range, was asked for and isn't a repeat, and is then kept as it was given. One that's refused changes nothing, and the refusal says if it was out of range or a repeat.
 - `Race.new` refuses just the rules that make no sense, and repeated names.
 
-A proof is about the calls that return, so none rules out a panic or a call that never ends. Those about `run` were made with `Int` standing for your failure type. A copy of a `Race` is a race of its own, and will hand out the same trials again.
+**Panics and endless loops**
+- `next_trial`, `pending`, `state`, `outcome`, `raise_budget` and a valid call of `lead` always end, and never panic.
+- `Race.new` always ends. It and `report` can't panic, unless they look up the lead of a candidate that doesn't exist. That they don't is checked on every call.
+
+Running out of memory isn't covered. Nor is it proved that `report` and `run` end, or that `run` and printing never panic, and the other proofs about them are of the calls that return. Those about `run` were made only for a `measure` that fails with an `Int` or not at all. A copy of a `Race` is a race of its own, and will hand out the same trials again.
 
 ## What's only tested
-- That the formula's bounds hold at the stated confidence. That rests on the argument in floor.stet, on its table of stakes and shares, and on floating-point arithmetic. Tests work out the exact error rate for streams of two values, and for races of up to twelve candidates at risks down to one in a billion. They also count the mistakes in hundreds of simulated races, and recompute the bounds in another way.
-- That a decision is made as soon as the bounds allow and names every rival that counts, and that a race takes few trials.
-- That `run` calls `measure` once for each trial that `next_trial` would give, and again only if that call failed or its score was refused.
-- That the order in which scores come back doesn't change a decision, and that `cases_at_once` is kept to.
-- The rest of the printed report, including that its bounds are rounded outward, and which reason a refusal gives.
+- That the formula's bounds hold at the stated confidence. That rests on the argument in floor.stet, on its table of stakes and shares, and on floating-point arithmetic. The argument assumes independent draws, so it doesn't cover a shuffled list. Tests work out the exact error rate for streams and shuffled lists of two values, and for races of up to twelve candidates at risks down to one in a billion. They also count the mistakes in hundreds of simulated races, and recompute the bounds in another way.
+- That a decision is made on the very case that allows it and names every rival that counts, that its `rivals_needed` is right, and that a race takes few trials.
+- That `run` calls `measure` once for each trial that it picks and reports that score, and calls it again only if that call failed or its score was refused.
+- That the order in which scores come back doesn't change a decision. With more than one case at once, it can change how soon the budget runs out.
+- That a case isn't begun unless the budget covers it for every survivor.
+- That a backlog of pending trials doesn't slow `next_trial`, `report`, `state` or `run`.
+- The rest of the printed report, including that its bounds are rounded outward, and which reason `Race.new` gives for a refusal.
 
 ## What's checked at run time
 `lead` checks that it's given two different candidates of the race, and panics otherwise. Printing an `Outcome` that you've edited panics if it has a candidate with no name.

@@ -225,7 +225,8 @@ pub fn Race.run<E>(edit self, measure: fn(Trial) -> F64 fails E) fails E | Refus
 }
 
 // Replaces the budget with one that's at least as large, so that an unresolved race can go on.
-// Deciding to do that after seeing the outcome costs no confidence.
+// Deciding to do that after seeing the outcome costs no confidence. A budget that doesn't give
+// `cases` has no limit on them, even if the last one did.
 pub fn Race.raise_budget(edit self, budget: Budget) fails BudgetLowered {
   claim never panics
   claim terminates
