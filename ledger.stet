@@ -124,7 +124,6 @@ pub fn Ledger.awaited(self, runners: [Size], first_case: Size) -> List<Trial> {
   var found = List<Trial>()
   for case in first_case..@cases_begun(runners) {
     for at, candidate in runners {
-      invariant is_in_case_order(found) and every trial in found { trial.case <= case }
       invariant every trial: Trial {
         found.has(trial)
           == (((runners.has(trial.candidate) and first_case <= trial.case < case)

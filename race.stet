@@ -217,11 +217,7 @@ pub fn Race.pending(self) -> List<Trial> {
 pub fn Race.run<E>(edit self, measure: fn(Trial) -> F64 fails E) fails E | Refusal {
   claim if succeeds and (old self).is_up_to_date() { @state() != :running }
 
-  while @needed_trial() is some(trial) {
-    invariant if (old self).is_up_to_date() { @is_up_to_date() }
-
-    @report(trial, measure(trial))
-  }
+  while @needed_trial() is some(trial) { @report(trial, measure(trial)) }
 }
 
 // Replaces the budget with one that's at least as large, so that an unresolved race can go on.
