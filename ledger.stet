@@ -80,6 +80,7 @@ pub fn Ledger.hand_out(edit self, runners: [Size], end: Int) -> Trial? {
 
 pub fn Ledger.record(edit self, trial: Trial, score: F64) fails Refusal {
   claim succeeds == ((old self).was_asked(trial) and not (old self).is_scored(trial))
+  claim (fails :already_scored(_)) == (old self).is_scored(trial)
   claim if fails { identical(self, old self) }
 
   if trial.candidate >= @scores.size or trial.case >= @scores[trial.candidate].size {
