@@ -25,7 +25,6 @@
 - `run` finishes pending trials earliest case first, and skips any that an earlier case makes needless. Those stay charged.
 - A winner that's accepted early gets no new trials either.
 - A score that comes after its candidate was accepted or dropped is taken, and has no effect.
-- The last winning place is only given once all the losers are known, so that each loser has a rival to name.
 - If there are as many places as candidates, they all win with no trials. More places than that, or none, is refused.
 - A range of scores that's narrower than about 2.2e-308 is refused, since its bounds would lose their precision.
 - Two candidates can't have the same name.

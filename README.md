@@ -62,7 +62,7 @@ For parallel workers, call `next_trial` whenever one is free, and `report` whene
 ## How it decides
 Each ordered pair of candidates has a lower bound on the mean of its differences. It's a betting confidence sequence, which floor.stet derives, so it holds after every case at once, and gets tighter sooner if the differences are steady. The risk, which is 1 − `confidence`, is split evenly among these bounds.
 
-A candidate is dropped when it's clearly behind enough rivals to fill the winning places that are still open. It's accepted when it's clearly ahead of enough rivals to fill the losing places, or when those are full. A tie for the last place stays unresolved.
+A candidate is dropped when it's clearly behind enough rivals to fill the winning places that are still open. It's accepted when it's clearly ahead of enough rivals to fill the losing places, or when those are full. The last winning place is only given once they're full, so that each loser has a rival to name. A tie for the last place stays unresolved.
 
 With n candidates, a race holds about 140 n² bytes, plus its evidence and about 9 bytes for each trial. Its own work came to 0.1 to 0.2 ms a trial with 1,000 candidates, and under 1 µs with two. `pending` looks at every case that's under way, so with a large `cases_at_once`, check `state` after each score instead.
 
@@ -76,7 +76,7 @@ These hold for any number of candidates, any rules and any order of calls.
 **Decisions**
 - If none of the bounds that a race cites puts a true loser ahead of a true winner, then all its winners and losers are right.
 - Every loser names at least one rival, and each rival that it names has a lower bound above 0 on its lead. No decision is taken back or changed.
-- When a race makes decisions, it makes all those that the bounds allow. That it does so after every case is only tested.
+- When a race makes decisions, it makes all those that the bounds allow by the rule above. That it does so after every case is only tested.
 - Each candidate is a winner, a loser or unresolved, and only one of those. A race is `:decided` only if none is unresolved and every winning place is filled.
 - A race is `:out_of_trials` only if its budget can't cover another case, and `:out_of_cases` only if the survivors have completed them all.
 - A printed report begins with "Decided" exactly if the race is `:decided`, and has a line for each piece of evidence. What that line says, and where it stands, are only tested.
