@@ -110,6 +110,10 @@ pub type Race {
   claim every pub method { @names == old @names and identical(@rules, old @rules) }
   claim every pub method except [raise_budget] { @ledger.budget == old @ledger.budget }
   claim every pub method except [next_trial, run] { @ledger.spent == old @ledger.spent }
+  // A caller may have no more cases than its limit, so no call can lift that.
+  claim every pub method {
+    (@ledger.budget.cases is none) == (old @ledger.budget.cases is none)
+  }
 
 // A candidate's number is its position in names.
 pub fn Race.new(names: [Text], rules: Rules) -> Race fails BadRules {
@@ -204,6 +208,10 @@ pub fn Race.pending(self) -> List<Trial> {
         and @standings.verdicts[trial.candidate] is none {
       result.has(trial)
     }
+  }
+
+  claim if @ledger.budget.cases is some(cases) {
+    every trial in result { trial.case < cases }
   }
 
   // A case may settle a candidate, and so make its later trials needless.
