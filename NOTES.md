@@ -4,7 +4,6 @@
 - **Should a near tie be settled?** SPEC.md gives no margin within which either candidate would do. So there is none: candidates that tie for the last winning place race until the budget ends, and are reported as unresolved.
 - **What does "best" mean?** It's taken to be the best mean score over the source that the cases are drawn from. The winners aren't ranked among themselves.
 - **What is the budget counted in?** In trials, each of which costs the same, and optionally in cases.
-- **Should `raise_budget` keep a limit on cases that the caller leaves out?** It replaces the whole budget. So after `Budget { trials: 10, cases: 20 }`, raising it to `Budget { trials: 100 }` lifts that limit, and the race asks for case 20 of a list of 20. The alternative is to keep the limit unless it's lifted by name.
 - **Should an elimination name the earlier winners too?** With several places, it names only the rivals for those that were still open. The winners that had taken the others have evidence of their own, and the report doesn't say which came first. The alternative is to list them with each loser.
 - **Should a race be copyable?** It is, which lets a caller keep a snapshot, but each copy hands out the same trials and spends the same budget. The alternative is a `unique type`, which makes a copy a compile error.
 - **Should callers be able to edit an `Outcome`?** They can, for example to sort its winners, and printing one panics if they've left a candidate with no name. The alternative is read-only fields.
@@ -17,6 +16,7 @@
 5. Running out of budget is never reported as a confident win.
 6. I'm never asked for more trials than my budget, or for the same trial twice.
 7. A score that's out of range, repeated or never asked for is refused, and changes nothing.
+8. I'm never asked for a case beyond the last limit on cases that I gave and the race accepted.
 
 ## Other rules
 - A case is compared once all the survivors have completed it and every case before it. So one missing score holds up the race, which hands out no more than `cases_at_once` cases meanwhile.
@@ -28,7 +28,7 @@
 - If there are as many places as candidates, they all win with no trials. More places than that, or none, is refused.
 - A range of scores that's narrower than about 2.2e-308 is refused, since its bounds would lose their precision.
 - Two candidates can't have the same name.
-- A budget can be raised, but not lowered.
+- A budget can be raised, but not lowered. Fewer trials, fewer cases, or a limit on cases where there was none, is refused and changes nothing.
 - If the trials and the cases run out together, the state is `:out_of_cases`.
 - A report rounds a lower bound down and an upper bound up, and keeps at least three significant digits.
 - A report shows a control character in a name as an escape, such as `\u{a}` for a line break.

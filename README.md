@@ -50,7 +50,7 @@ demo/main.stet is a longer example, which picks the best two of six bin-packing 
 | `state()` | Returns `:running`, `:decided`, `:out_of_trials` or `:out_of_cases` |
 | `outcome()` | Lists the `winners`, the `losers` and the `unresolved`, at any time. Each winner and loser has its `evidence` |
 | `lead(a, b)` | Gives the bounds on how much better a is than b, in the scores' units |
-| `raise_budget(budget)` | Lets an unresolved race go on. It replaces the whole budget, so give `cases` again if they can run out |
+| `raise_budget(budget)` | Lets an unresolved race go on. If you don't give `cases`, it keeps its limit on them. You can raise that limit, but not lift it |
 
 For parallel workers, call `next_trial` whenever one is free, and `report` whenever one finishes, until `state()` isn't `:running`.
 
@@ -82,8 +82,8 @@ These hold for any number of candidates, any rules and any order of calls.
 - A printed report begins with "Decided" exactly if the race is `:decided`, and has a line for each piece of evidence. What that line says, and where it stands, are only tested.
 
 **Trials and scores**
-- `next_trial` gives no trial to a candidate that was dropped or accepted, and never gives the same one twice. It keeps to `cases_at_once`, and to the trials and cases of the budget that you gave last. It gives each survivor a case before it gives any of them the next, and gives nothing unless the race is `:running`.
-- `raise_budget` takes a budget exactly if it's no smaller. Nothing else changes the budget, and one that's refused changes nothing.
+- `next_trial` gives no trial to a candidate that was dropped or accepted, and never gives the same one twice. It keeps to `cases_at_once`, and to the last limits on trials and on cases that you gave and the race accepted. It gives each survivor a case before it gives any of them the next, and gives nothing unless the race is `:running`.
+- `raise_budget` takes a budget exactly if it's no smaller. If that gives no `cases`, the race keeps its limit on them, or keeps having none. No call lifts the limit, and neither `pending` nor `run` picks a case beyond it. Only `raise_budget` changes the budget, and one that's refused changes nothing.
 - `pending` lists just the survivors' trials that were handed out and have no score, earliest case first. A race is `:running` while it lists any, and a running race always has one of those or a trial to give.
 - Each trial that `run` picks is a survivor's, has no score, and is on the next case to be compared. If `run` returns without failing, the race has ended.
 - A score is taken exactly if it's in range, was asked for and isn't a repeat, and is then kept as it was given. One that's refused changes nothing, and the refusal says if it was out of range or a repeat.

@@ -6,7 +6,8 @@ pub data Trial { candidate: Size, case: Size }
 pub data Budget {
   // The most trials to hand out, whether or not their scores come back.
   trials: Size,
-  // How many test cases there are, if they can run out.
+  // How many test cases there are, if they can run out. If a raised budget doesn't give this, the
+  // race keeps the limit that it has.
   cases: Size? = none,
 }
 
@@ -51,7 +52,7 @@ pub fn Ledger.new(candidates: Size, budget: Budget) -> Ledger {
 pub fn Ledger.raise(edit self, budget: Budget) fails BudgetLowered {
   has_fewer_cases = budget.cases is some(now) and not (@budget.cases is some(was) and was <= now)
   if budget.trials < @budget.trials or has_fewer_cases { fail BudgetLowered {} }
-  @budget = budget
+  @budget = Budget { trials: budget.trials, cases: budget.cases else @budget.cases }
 }
 
 // The trial to hand out next, which is for the first of the runners that has been given the fewest.
@@ -184,6 +185,7 @@ fn Ledger.is_awaited(self, trial: Trial) -> Bool {
 
 // The claims are written in terms of these definitions.
 
+// A budget that gives no cases keeps the other's, so it never has fewer.
 pub spec fn Budget.is_at_least(self, other: Budget) -> Bool {
   @trials >= other.trials and match (@cases, other.cases) {
     (none, _) => true

@@ -230,12 +230,14 @@ pub fn Race.run<E>(edit self, measure: fn(Trial) -> F64 fails E) fails E | Refus
 
 // Replaces the budget with one that's at least as large, so that an unresolved race can go on.
 // Deciding to do that after seeing the outcome costs no confidence. A budget that doesn't give
-// `cases` has no limit on them, even if the last one did.
+// `cases` keeps the race's limit on them, if it has one.
 pub fn Race.raise_budget(edit self, budget: Budget) fails BudgetLowered {
   claim never panics
   claim terminates
   claim succeeds == budget.is_at_least(old @ledger.budget)
-  claim if succeeds { @ledger.budget == budget } else { identical(self, old self) }
+  claim if succeeds { @ledger.budget.trials == budget.trials } else { identical(self, old self) }
+  claim @ledger.budget.cases
+    == if succeeds and budget.cases is not none { budget.cases } else { old @ledger.budget.cases }
 
   @ledger.raise(budget)
 }

@@ -132,17 +132,22 @@ test "run stops at a score that's out of range" {
 
 test "a race whose budget is raised ends as if it had had that budget all along" {
   scores = [0.5, 0.0, 1.0]
-  budget = each(Budget { trials: 20 }, Budget { trials: 1000, cases: 12 })
+  (budget, raised) = each(
+    (Budget { trials: 20 }, usual.budget),
+    (Budget { trials: 1000, cases: 12 }, Budget { trials: 1000, cases: 1000 }),
+  )
+
   var race = steady_race(Rules { ..usual, budget }, scores)
   expect race.state() is :out_of_trials | :out_of_cases
-  race.raise_budget(usual.budget)
+  race.raise_budget(raised)
   race.run(trial => scores[trial.candidate])
-  expect race.outcome() == steady_race(usual, scores).outcome()
+  expect race.outcome() == steady_race(Rules { ..usual, budget: raised }, scores).outcome()
 }
 
 test "a raised budget is kept to, and its limit is the one that's reported" {
   (budget, trials, state) = each(
-    (Budget { trials: 30 }, 30, State.out_of_trials),
+    (Budget { trials: 30 }, 6, State.out_of_cases),
+    (Budget { trials: 30, cases: 99 }, 30, State.out_of_trials),
     (Budget { trials: 32, cases: 11 }, 30, State.out_of_trials),
     (Budget { trials: 99, cases: 7 }, 21, State.out_of_cases),
     (Budget { trials: 21, cases: 7 }, 21, State.out_of_cases),

@@ -27,6 +27,35 @@ test "raising only the trials keeps the limit on cases" {
   expect race.state() == :out_of_cases and race.outcome().trials == 40
 }
 
+test "only a larger number gives a race more cases" {
+  var race = tie(Budget { trials: 10, cases: 20 })
+  _ = run_on(edit race)
+  race.raise_budget(Budget { trials: 100 })
+  _ = run_on(edit race)
+
+  race.raise_budget(Budget { trials: 200 })
+  expect race.state() == :out_of_cases and race.next_trial() is none
+  expect race.raise_budget(Budget { trials: 300, cases: 19 }) fails BudgetLowered {}
+
+  race.raise_budget(Budget { trials: 200, cases: 30 })
+  expect run_on(edit race) == 29
+  expect race.state() == :out_of_cases and race.outcome().trials == 60
+
+  race.raise_budget(Budget { trials: 300 })
+  expect race.state() == :out_of_cases and race.next_trial() is none
+  expect race.raise_budget(Budget { trials: 300, cases: 29 }) fails BudgetLowered {}
+  expect race.raise_budget(Budget { trials: 300, cases: 30 }) succeeds
+}
+
+test "a race with no limit on cases keeps having none" {
+  var race = tie(Budget { trials: 10 })
+  _ = run_on(edit race)
+  race.raise_budget(Budget { trials: 100 })
+  expect run_on(edit race) == 49
+  expect race.state() == :out_of_trials and race.outcome().trials == 100
+  expect race.raise_budget(Budget { trials: 200, cases: 1000 }) fails BudgetLowered {}
+}
+
 // With so few of each, either limit may be the one that ends a race.
 type FewCases = Int where 0 <= it <= 12
 data SmallBudget { trials: Int where 0 <= it <= 40, cases: FewCases? }
