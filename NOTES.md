@@ -1,12 +1,7 @@
 # Notes
 
 ## Open questions
-- **Should a near tie be settled?** SPEC.md gives no margin within which either candidate would do. So there is none: candidates that tie for the last winning place race until the budget ends, and are reported as unresolved.
-- **What does "best" mean?** It's taken to be the best mean score over the source that the cases are drawn from. The winners aren't ranked among themselves.
-- **What is the budget counted in?** In trials, each of which costs the same, and optionally in cases.
-- **Should an elimination name the earlier winners too?** With several places, it names only the rivals for those that were still open. The winners that had taken the others have evidence of their own, and the report doesn't say which came first. The alternative is to list them with each loser.
-- **Should a race be copyable?** It is, which lets a caller keep a snapshot, but each copy hands out the same trials and spends the same budget. The alternative is a `unique type`, which makes a copy a compile error.
-- **Should callers be able to edit an `Outcome`?** They can, for example to sort its winners, and printing one panics if they've left a candidate with no name. The alternative is read-only fields.
+None.
 
 ## Rules that must always hold
 1. The chance that a race names any wrong winner or loser, or shows any wrong bound, is within the risk that I stated, however often I look.
@@ -17,12 +12,16 @@
 6. I'm never asked for more trials than my budget, or for the same trial twice.
 7. A score that's out of range, repeated or never asked for is refused, and changes nothing.
 8. I'm never asked for a case beyond the last limit on cases that I gave and the race accepted.
+9. For each loser, the earlier winners that it names and the number of rivals that it needed add up to exactly the number of winning places. Nobody is named as both, and the list never changes later.
 
 ## Other rules
+- The best candidates are those with the best mean score over the source that the cases are drawn from. The winners aren't ranked among themselves.
+- The race never picks a margin within which either candidate would do. Those that tie for the last winning place race until the budget ends.
 - A case is compared once all the survivors have completed it and every case before it. So one missing score holds up the race, which hands out no more than `cases_at_once` cases meanwhile.
 - A case isn't begun unless the budget covers it for every survivor, so a few trials may be left over.
 - A trial is charged when it's handed out. Running a pending trial again costs nothing more.
 - `run` finishes pending trials earliest case first, and skips any that an earlier case makes needless. Those stay charged.
+- A loser names the winners that were accepted before it was dropped, in the order of their acceptance. One that's accepted after it isn't named, even on the same case. A report gives each a line after that loser's bounds.
 - A winner that's accepted early gets no new trials either.
 - A score that comes after its candidate was accepted or dropped is taken, and has no effect.
 - If there are as many places as candidates, they all win with no trials. More places than that, or none, is refused.
