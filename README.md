@@ -48,7 +48,7 @@ demo/main.stet is a longer example, which picks the best two of six bin-packing 
 | `report(trial, score)` | Takes a score. Scores may come back in any order |
 | `pending()` | Lists the trials whose scores are still needed, earliest case first |
 | `state()` | Returns `:running`, `:decided`, `:out_of_trials` or `:out_of_cases` |
-| `outcome()` | Lists the `winners`, the `losers` and the `unresolved`, at any time. Each winner and loser has its `evidence` |
+| `outcome()` | Lists the `winners`, the `losers` and the `unresolved`, at any time. Each winner and loser has its `evidence`, and each loser has its `earlier_winners` |
 | `lead(a, b)` | Gives the bounds on how much better a is than b, in the scores' units |
 | `raise_budget(budget)` | Lets an unresolved race go on. If you don't give `cases`, it keeps its limit on them. You can raise that limit, but not lift it |
 
@@ -64,7 +64,9 @@ Each ordered pair of candidates has a lower bound on the mean of its differences
 
 A candidate is dropped when it's clearly behind enough rivals to fill the winning places that are still open. It's accepted when it's clearly ahead of enough rivals to fill the losing places, or when those are full. The last winning place is only given once they're full, so that each loser has a rival to name. A tie for the last place stays unresolved.
 
-With n candidates, a race holds about 140 n² bytes, plus its evidence and about 9 bytes for each trial. Its own work came to 0.1 to 0.2 ms a trial with 1,000 candidates, and under 1 µs with two. `pending` looks at every case that's under way, so with a large `cases_at_once`, check `state` after each score instead.
+So a loser names the rivals for the places that were open, and the `earlier_winners` that had taken the others, in the order of their acceptance.
+
+With n candidates, a race holds about 140 n² bytes, plus its evidence, each loser's earlier winners, and about 9 bytes for each trial. Its own work came to 0.1 to 0.2 ms a trial with 1,000 candidates, and under 1 µs with two. `pending` looks at every case that's under way, so with a large `cases_at_once`, check `state` after each score instead.
 
 ## What's proved
 These hold for any number of candidates, any rules and any order of calls.

@@ -19,6 +19,9 @@ pub data Decision {
   rivals_needed: Size,
   // Every such rival, in the candidates' order.
   evidence: List<Evidence>,
+  // For a loser, the winners that were accepted before it was dropped, in the order of their
+  // acceptance. They had taken the winning places that weren't open. For a winner, it's empty.
+  earlier_winners: List<Size> = [],
 }
 
 pub type Standings {
@@ -136,8 +139,14 @@ fn Standings.try_to_decide(
     enough_rivals_settle_it(@verdicts, @places, candidate, verdict, evidence, truth)
   }
 
+  earlier_winners = if verdict == :lost { @winners() } else { [] }
   @verdicts[candidate] = verdict
-  @decisions.push(Decision { candidate, verdict, rivals_needed, evidence })
+  @decisions.push(Decision { candidate, verdict, rivals_needed, evidence, earlier_winners })
+}
+
+// The candidates that have won so far, in the order of their acceptance.
+fn Standings.winners(self) -> List<Size> {
+  @decisions.filter_map(made => if made.verdict == :won { made.candidate } else { none })
 }
 
 // The last winning place is kept until all the losers are known. Otherwise those that were left

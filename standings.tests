@@ -96,19 +96,21 @@ fn plain_case_for(
   (rivals, total - verdicts.count(each => each == other))
 }
 
-test "each decision names all its rivals, and none that the bounds allow is left" (
+test "each decision names all its rivals and earlier winners, and none that the bounds allow is left" (
   pairs: List<(Seat, Seat)>,
 ) {
   places = Size(each(1..=6))
   clear = pairs.map(((a, b)) => (Size(a), Size(b)))
   standings = settled(7, places, clear)
-  var verdicts = List<Verdict?>.filled(7, none)
+  var verdicts = List<Verdict?>.filled(7, none), accepted = List<Size>()
   for made in standings.decisions {
     (rivals, needed) = plain_case_for(made.candidate, made.verdict, verdicts, places, clear)
     expect made.rivals_needed == needed
     expect made.evidence.map(item => if made.verdict == :won { item.behind } else { item.ahead })
       == rivals
+    expect made.earlier_winners == if made.verdict == :lost { accepted } else { [] }
     verdicts[made.candidate] = made.verdict
+    if made.verdict == :won { accepted.push(made.candidate) }
   }
 
   is_last_place = verdicts.count(each => each == Verdict.won) == places - 1
@@ -122,4 +124,8 @@ test "each decision names all its rivals, and none that the bounds allow is left
 
 test "a candidate is dropped as soon as a new winner leaves too few places for it" {
   expect settled(4, 2, [(0, 1), (0, 2), (1, 3)]).verdicts == [:won, none, none, :lost]
+}
+
+test "a winner is named by a loser that it made due, though the same bounds decided both" {
+  expect settled(4, 2, [(0, 1), (0, 2), (1, 3)]).decisions[1].earlier_winners == [0]
 }

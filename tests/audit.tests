@@ -105,6 +105,12 @@ fn audit_change(setup: Setup, scored: Map<Trial, F64>, before: Outcome, after: O
     rivals = loser.evidence.map(evidence => evidence.ahead)
     expect not rivals.is_empty()
     expect Set.of(rivals + candidates(after.winners)).size >= setup.rules().winners
+
+    earlier = loser.earlier_winners
+    expect earlier.size >= before.winners.size
+    expect earlier == candidates(after.winners)[..earlier.size]
+    expect earlier.size + loser.rivals_needed == setup.rules().winners
+    expect not rivals.any(rival => earlier.has(rival))
   }
 }
 

@@ -1,0 +1,53 @@
+// Races for several places, in which a loser may be dropped after some of them have been won.
+import race { Budget, Decision, Outcome, Race, Rules }
+
+const names: List<Text> = ["a", "b", "c", "d"]
+
+// Runs a race in which each candidate always gets the same score.
+fn steady_outcome(winners: Size, scores: [F64]) -> Outcome {
+  rules = Rules { worst_score: 0.0, best_score: 1.0, winners, budget: Budget { trials: 1000 } }
+  var race = Race.new(names[..scores.size], rules)
+  race.run(trial => scores[trial.candidate])
+  race.outcome()
+}
+
+// Each rival that a loser names, and how many cases its bounds are from.
+fn rivals(loser: Decision) -> List<(Size, Size)> {
+  loser.evidence.map(evidence => (evidence.ahead, evidence.lead.cases))
+}
+
+test "a loser names the winner that had taken the other place" {
+  outcome = steady_outcome(2, [1.0, 0.4, 0.2])
+  expect outcome.state == :decided and outcome.trials == 74
+
+  [c] = outcome.losers else panic("there should be one loser")
+  expect c.candidate == 2 and rivals(c) == [(1, 32)] and c.earlier_winners == [0]
+}
+
+test "earlier winners are named in the order of their acceptance" {
+  outcome = steady_outcome(3, [0.8, 1.0, 0.1, 0.0])
+  expect outcome.state == :decided and outcome.trials == 159
+
+  [d] = outcome.losers else panic("there should be one loser")
+  expect d.candidate == 3 and rivals(d) == [(2, 69)] and d.earlier_winners == [1, 0]
+}
+
+test "a loser that's dropped before anyone has won names no earlier winner" {
+  outcome = steady_outcome(2, [1.0, 1.0, 0.0])
+  expect outcome.state == :decided and outcome.trials == 27
+
+  [c] = outcome.losers else panic("there should be one loser")
+  expect c.candidate == 2 and rivals(c) == [(0, 9), (1, 9)] and c.earlier_winners == []
+}
+
+test "a winner that's accepted just after a loser, on the same case, isn't named by it" {
+  outcome = steady_outcome(2, [1.0, 0.55, 0.45, 0.0])
+  expect outcome.state == :decided and outcome.trials == 168
+
+  a = outcome.winners[0]
+  expect a.candidate == 0 and a.evidence.all(evidence => evidence.lead.cases == 15)
+
+  [d, c] = outcome.losers else panic("there should be two losers")
+  expect d.candidate == 3 and rivals(d) == [(0, 15), (1, 15)] and d.earlier_winners == []
+  expect c.candidate == 2 and rivals(c) == [(1, 69)] and c.earlier_winners == [0]
+}
