@@ -64,7 +64,12 @@ Each ordered pair of candidates has a lower bound on the mean of its differences
 
 A candidate is dropped when it's clearly behind enough rivals to fill the winning places that are still open. It's accepted when it's clearly ahead of enough rivals to fill the losing places, or when those are full. The last winning place is only given once they're full, so that each loser has a rival to name. A tie for the last place stays unresolved.
 
-So a loser names the rivals for the places that were open, and the `earlier_winners` that had taken the others, in the order of their acceptance.
+So a loser names the rivals for the places that were open, and the `earlier_winners` that had taken the others, in the order of their acceptance. In a race for two places, that's printed as:
+```
+lost: c
+  b beats c by 0.00282 to 0.403, from 32 cases
+  a had already won a place
+```
 
 With n candidates, a race holds about 140 n² bytes, plus its evidence, each loser's earlier winners, and about 9 bytes for each trial. Its own work came to 0.1 to 0.2 ms a trial with 1,000 candidates, and under 1 µs with two. `pending` looks at every case that's under way, so with a large `cases_at_once`, check `state` after each score instead.
 

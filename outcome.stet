@@ -17,7 +17,7 @@ pub data Outcome {
   trials: Size,  // How many were handed out.
 }
 
-// A report for people, with a line for each candidate and for each piece of evidence.
+// A report for people, with a line for each candidate, piece of evidence and earlier winner.
 pub Outcome is Shown {
   fn text(self) -> Text {
     claim result.starts_with("Decided") == (@state == :decided)
@@ -40,6 +40,9 @@ fn Outcome.lines(self) -> List<Text> {
     lines.push("{decision.verdict.name}: {printed(@names[decision.candidate])}")
     if decision.rivals_needed == 0 { lines.push("  every losing place was filled") }
     for evidence in decision.evidence { lines.push("  {describe(evidence, @names)}") }
+    for winner in decision.earlier_winners {
+      lines.push("  {printed(@names[winner])} had already won a place")
+    }
   }
 
   for candidate in @unresolved { lines.push("unresolved: {printed(@names[candidate])}") }

@@ -238,6 +238,12 @@ test "a name is escaped in a decision and its evidence too" {
   ]
 }
 
+test "a name is escaped where it's an earlier winner too" {
+  var race = Race.new(["a\nwon: c", "b", "c"], Rules { ..usual, winners: 2 })
+  race.run(trial => [1.0, 0.4, 0.2][trial.candidate])
+  expect "{race.outcome()}".lines().last() == `  a\u{a}won: c had already won a place`
+}
+
 test "a long race ends on the very case that makes the lead clear" {
   var race = Race.new(["a", "b"], usual)
   gap = each(0.011, 0.02, 0.03)

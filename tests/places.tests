@@ -22,6 +22,8 @@ test "a loser names the winner that had taken the other place" {
 
   [c] = outcome.losers else panic("there should be one loser")
   expect c.candidate == 2 and rivals(c) == [(1, 32)] and c.earlier_winners == [0]
+  expect "{outcome}".lines().last_items(3)
+    == ["lost: c", "  b beats c by 0.00282 to 0.403, from 32 cases", "  a had already won a place"]
 }
 
 test "earlier winners are named in the order of their acceptance" {
@@ -30,6 +32,7 @@ test "earlier winners are named in the order of their acceptance" {
 
   [d] = outcome.losers else panic("there should be one loser")
   expect d.candidate == 3 and rivals(d) == [(2, 69)] and d.earlier_winners == [1, 0]
+  expect "{outcome}".ends_with("69 cases\n  b had already won a place\n  a had already won a place")
 }
 
 test "a loser that's dropped before anyone has won names no earlier winner" {
@@ -38,6 +41,7 @@ test "a loser that's dropped before anyone has won names no earlier winner" {
 
   [c] = outcome.losers else panic("there should be one loser")
   expect c.candidate == 2 and rivals(c) == [(0, 9), (1, 9)] and c.earlier_winners == []
+  expect not "{outcome}".contains("already")
 }
 
 test "a winner that's accepted just after a loser, on the same case, isn't named by it" {
@@ -50,4 +54,5 @@ test "a winner that's accepted just after a loser, on the same case, isn't named
   [d, c] = outcome.losers else panic("there should be two losers")
   expect d.candidate == 3 and rivals(d) == [(0, 15), (1, 15)] and d.earlier_winners == []
   expect c.candidate == 2 and rivals(c) == [(1, 69)] and c.earlier_winners == [0]
+  expect "{outcome}".count("already") == 1 and "{outcome}".ends_with("  a had already won a place")
 }

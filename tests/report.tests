@@ -36,6 +36,11 @@ fn expect_whole_report(outcome: Outcome) {
         expect_evidence(lines[at], evidence, outcome.names)
         at += 1
       }
+
+      for winner in decision.earlier_winners {
+        expect lines[at] == "  {outcome.names[winner]} had already won a place"
+        at += 1
+      }
     }
   }
 
@@ -45,7 +50,7 @@ fn expect_whole_report(outcome: Outcome) {
 
 // Twelve candidates always score 1, twelve 0.5 and twelve 0, so a decision has up to 24 rivals.
 test "a report has every candidate, rival and bound, however the race stands" {
-  winners = Size(each(12, 18))
+  winners = Size(each(12, 18, 24))
   budget = each(Budget { trials: 1100 }, Budget { trials: 9999, cases: 40 })
   names = List.filled_by(36, n => "c{n}")
   var race = Race.new(names, Rules { worst_score: 0.0, best_score: 1.0, winners, budget })
@@ -55,6 +60,7 @@ test "a report has every candidate, rival and bound, however the race stands" {
   }
 
   expect race.outcome().losers.any(loser => loser.evidence.size >= 12)
+  expect winners < 24 or race.outcome().losers.all(loser => loser.earlier_winners.size == 12)
   expect_whole_report(race.outcome())
 }
 
