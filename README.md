@@ -83,10 +83,11 @@ These hold for any number of candidates, any rules and any order of calls.
 **Decisions**
 - If none of the bounds that a race cites puts a true loser ahead of a true winner, then all its winners and losers are right.
 - Every loser names at least one rival, and each rival that it names has a lower bound above 0 on its lead. No decision is taken back or changed.
+- A loser's `earlier_winners` are just the winners that were decided before it, in that order. Their number and its `rivals_needed` add up to the number of winning places, and none of them is also named as its rival. A winner has none.
 - When a race makes decisions, it makes all those that the bounds allow by the rule above. That it does so after every case is only tested.
 - Each candidate is a winner, a loser or unresolved, and only one of those. A race is `:decided` only if none is unresolved and every winning place is filled.
 - A race is `:out_of_trials` only if its budget can't cover another case, and `:out_of_cases` only if the survivors have completed them all.
-- A printed report begins with "Decided" exactly if the race is `:decided`, and has a line for each piece of evidence. What that line says, and where it stands, are only tested.
+- A printed report begins with "Decided" exactly if the race is `:decided`, and has a line for each piece of evidence and each earlier winner. What those lines say, and where they stand, are only tested.
 
 **Trials and scores**
 - `next_trial` gives no trial to a candidate that was dropped or accepted, and never gives the same one twice. It keeps to `cases_at_once`, and to the last limits on trials and on cases that you gave and the race accepted. It gives each survivor a case before it gives any of them the next, and gives nothing unless the race is `:running`.
@@ -104,7 +105,7 @@ Running out of memory isn't covered. Nor is it proved that `report` and `run` en
 
 ## What's only tested
 - That the formula's bounds hold at the stated confidence. That rests on the argument in floor.stet, on its table of stakes and shares, and on floating-point arithmetic. The argument assumes independent draws, so it doesn't cover a shuffled list. Tests work out the exact error rate for streams and shuffled lists of two values, and for races of up to twelve candidates at risks down to one in a billion. They also count the mistakes in hundreds of simulated races, and recompute the bounds in another way.
-- That a decision is made on the very case that allows it and names every rival that counts, that its `rivals_needed` is right, and that a race takes few trials.
+- That a decision is made on the very case that allows it and names every rival that counts, that a winner's `rivals_needed` is right, and that a race takes few trials.
 - That `run` calls `measure` once for each trial that it picks and reports that score, and calls it again only if that call failed or its score was refused.
 - That the order in which scores come back doesn't change a decision. With more than one case at once, it can change how soon the budget runs out.
 - That a case isn't begun unless the budget covers it for every survivor.

@@ -35,14 +35,16 @@ fn Outcome.lines(self) -> List<Text> {
     every evidence in decision.evidence { result.has("  {describe(evidence, @names)}") }
   }
 
+  claim every decision in @winners + @losers {
+    every winner in decision.earlier_winners { result.has("  {describe_win(winner, @names)}") }
+  }
+
   var lines: List<Text> = ["{headline(@state)} after {@trials.with_noun("trial", "trials")}."]
   for decision in @winners + @losers {
     lines.push("{decision.verdict.name}: {printed(@names[decision.candidate])}")
     if decision.rivals_needed == 0 { lines.push("  every losing place was filled") }
     for evidence in decision.evidence { lines.push("  {describe(evidence, @names)}") }
-    for winner in decision.earlier_winners {
-      lines.push("  {printed(@names[winner])} had already won a place")
-    }
+    for winner in decision.earlier_winners { lines.push("  {describe_win(winner, @names)}") }
   }
 
   for candidate in @unresolved { lines.push("unresolved: {printed(@names[candidate])}") }
@@ -61,6 +63,10 @@ fn describe(evidence: Evidence, names: [Text]) -> Text {
   "{printed(names[evidence.ahead])} beats {printed(names[evidence.behind])} "
     + "by {rounded(lead.low, :down)} to {rounded(lead.high, :up)}, "
     + "from {lead.cases.with_noun("case", "cases")}"
+}
+
+fn describe_win(winner: Size, names: [Text]) -> Text {
+  "{printed(names[winner])} had already won a place"
 }
 
 // Without escapes, a line break in a name could start a line that reads as a verdict.

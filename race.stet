@@ -291,6 +291,13 @@ pub fn Race.outcome(self) -> Outcome {
 
   claim every made in result.winners { made.verdict == :won and made.is_supported(@names.size) }
   claim every made in result.losers { made.verdict == :lost and made.is_supported(@names.size) }
+  claim every made in result.losers { made.accounts_for(@rules.winners) }
+  claim every made in result.losers {
+    made.earlier_winners.size <= result.winners.size
+      and every at, winner in made.earlier_winners { winner == result.winners[at].candidate }
+  }
+
+  claim every made in result.winners { made.earlier_winners.is_empty() }
   claim (result.state == :decided) == result.unresolved.is_empty()
   claim if result.state == :decided { result.winners.size == @rules.winners }
   claim result.winners.size <= @rules.winners
@@ -305,6 +312,9 @@ pub fn Race.outcome(self) -> Outcome {
   // Printing it can't panic for want of a name.
   claim every made in result.winners + result.losers { made.candidate < @names.size }
   claim every candidate in result.unresolved { candidate < @names.size }
+  claim every made in result.losers {
+    every winner in made.earlier_winners { winner < @names.size }
+  }
 
   claim result.names == @names and result.state == @state()
   claim identical(result.winners, @standings.decisions.filter(made => made.verdict == :won))
@@ -318,6 +328,10 @@ pub fn Race.outcome(self) -> Outcome {
       (every made in result.winners { truth[made.candidate] == :won })
         and every made in result.losers { truth[made.candidate] == :lost }
     }
+  }
+
+  prove if @standings.survivors().is_empty() {
+    standings.tally(@standings.verdicts, :won) == @rules.winners
   }
 
   Outcome {

@@ -46,6 +46,11 @@ pub type Standings {
   claim @decisions.count(made => made.verdict == :won) == tally(@verdicts, :won)
   claim @decisions.size == tally(@verdicts, :won) + tally(@verdicts, :lost)
   claim every made in @decisions { made.is_supported(@verdicts.size) }
+  // A loser names just the winners that came before it, and a winner names none.
+  claim every at, made in @decisions {
+    made.earlier_winners == if made.verdict == :lost { winners_among(@decisions[..at]) } else { [] }
+  }
+  claim every made in @decisions { made.verdict == :won or made.accounts_for(@places) }
   // A verdict can only be wrong if some bound that was cited is wrong.
   claim every truth: [Verdict] {
     if is_possible(truth, @verdicts.size, @places) and cite_only_truths(@decisions, truth) {
@@ -125,6 +130,10 @@ fn Standings.try_to_decide(
   verdict: Verdict,
   lead: pure fn(Size, Size) -> Lead,
 ) {
+  proved require candidate < @verdicts.size
+
+  claim is_start_of(old @decisions, @decisions) and cite_from(old @decisions.size, @decisions, lead)
+
   if @verdicts[candidate] is not none or not @has_room(verdict) { return }
   rivals_needed = @open_places(opposite(verdict))
   evidence = @evidence_for(candidate, verdict, lead)
@@ -252,6 +261,16 @@ pub spec fn Decision.is_supported(self, candidates: Int) -> Bool {
   is_evidence_for(@evidence, @candidate, @verdict, candidates)
     and @evidence.size >= @rivals_needed
     and (@verdict == :won or @rivals_needed >= 1)
+}
+
+// Each winning place is put down to an earlier winner or to a rival, and nobody is counted as both.
+pub spec fn Decision.accounts_for(self, places: Int) -> Bool {
+  @earlier_winners.size + @rivals_needed == places
+    and every item in @evidence { not @earlier_winners.has(item.ahead) }
+}
+
+pub spec fn winners_among(decisions: [Decision]) -> [Size] {
+  decisions.filter(made => made.verdict == :won).map(made => made.candidate)
 }
 
 // Each item sets the candidate apart from a different rival, in the verdict's direction.
