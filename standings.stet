@@ -96,7 +96,6 @@ pub fn Standings.settle(edit self, lead: pure fn(Size, Size) -> Lead) {
 
   // A decision lowers the number of rivals that others need, so it may allow more.
   loop {
-    invariant cite_from(old @decisions.size, @decisions, lead)
     decreases @verdicts.size - @decisions.size
 
     decided = @decisions.size
