@@ -16,6 +16,11 @@ fn main() {
     panic("the wide race didn't find its best ten")
   }
 
+  if wide.losers.any(loser => loser.earlier_winners.size + loser.rivals_needed != 10)
+      or wide.losers.all(loser => loser.earlier_winners.is_empty()) {
+    panic("the wide race's losers didn't name its earlier winners")
+  }
+
   long = hold(2, 1, 0.0)
   if long.state != :out_of_trials or long.trials != 1_000_000 or long.unresolved != [0, 1] {
     panic("the long tie wasn't left unresolved")
