@@ -15,6 +15,12 @@ pub data Outcome {
   losers: List<Decision>,
   unresolved: List<Size>,
   trials: Size,  // How many were handed out.
+  // The unresolved candidates with the best means so far, one for each winning place that's open,
+  // in the candidates' order. It's empty unless there's a gap.
+  leaders: List<Size> = [],
+  // The most by which another unresolved candidate could be better than a leader. It's none if the
+  // race is decided, or if that's still the whole range of the scores.
+  gap: F64? = none,
 }
 
 // A report for people, with a line for each candidate, piece of evidence and earlier winner.

@@ -14,6 +14,7 @@ import ./ledger
 import ./outcome
 import ./rules
 import ./standings
+import ./totals
 
 pub type BadRules = rules.BadRules
 pub type Budget = ledger.Budget
@@ -34,13 +35,15 @@ pub type Race {
   rules: Rules,
   ledger: ledger.Ledger,
   leads: leads.Leads,
+  totals: totals.Totals,
   standings: standings.Standings,
-  // The bounds have taken in the cases 0..compared. They take them in order, since taking whichever
-  // finished first would favor the quick cases.
+  // The bounds and totals have taken in the cases 0..compared. They take them in order, since
+  // taking whichever finished first would favor the quick cases.
   compared: Size,
 }
   claim @ledger.scores.size == @names.size and @standings.verdicts.size == @names.size
   claim @leads.candidates() == @names.size and @standings.places == @rules.winners
+  claim @totals.candidates() == @names.size
   // No bound, present or cited, rests on a case that either candidate hasn't completed.
   claim every candidate, verdict in @standings.verdicts {
     verdict is not none or @ledger.has_completed(candidate, @compared)
@@ -134,6 +137,7 @@ pub fn Race.new(names: [Text], rules: Rules) -> Race fails BadRules {
     rules,
     ledger: ledger.Ledger.new(names.size, rules.budget),
     leads: leads.Leads.new(names.size, rules.span(), 1.0 - rules.confidence),
+    totals: totals.Totals.new(names.size, rules.span()),
     standings: standings.Standings.new(names.size, rules.winners),
     compared: 0,
   }
@@ -334,6 +338,9 @@ pub fn Race.outcome(self) -> Outcome {
     standings.tally(@standings.verdicts, :won) == @rules.winners
   }
 
+  leaders = @leaders()
+  gap = @standings.gap(leaders, @leads)
+  has_gap = not leaders.is_empty() and gap < @rules.width()
   Outcome {
     state: @state(),
     names: @names,
@@ -341,7 +348,14 @@ pub fn Race.outcome(self) -> Outcome {
     losers: @standings.decisions.filter(decision => decision.verdict == :lost),
     unresolved: @standings.survivors(),
     trials: @ledger.spent,
+    leaders: if has_gap { leaders } else { [] },
+    gap: if has_gap { gap } else { none },
   }
+}
+
+// The survivors with the best means so far, as many as there are winning places open.
+fn Race.leaders(self) -> List<Size> {
+  @totals.best(@standings.survivors(), @standings.open_places(:won))
 }
 
 // The trial for `run` to measure, or none if the race has ended.
@@ -382,6 +396,7 @@ fn Race.compare_next_case(edit self) -> Bool {
   if survivors.is_empty() { return false }
   scores = @ledger.scores_on(survivors, @compared) else return false
   @leads.add_case(survivors, scores)
+  @totals.add_case(survivors, scores)
   @compared += 1
   true
 }

@@ -55,6 +55,8 @@ pub fn Rules.check(self, names: [Text]) fails BadRules {
 // This is negative if lower scores are better.
 pub fn Rules.span(self) -> F64 { @best_score - @worst_score }
 
+pub fn Rules.width(self) -> F64 { @span().abs() }
+
 pub fn Rules.allows(self, score: F64) -> Bool {
   @worst_score <= score <= @best_score or @best_score <= score <= @worst_score
 }

@@ -2,7 +2,10 @@
 
 part proofs/standings
 
-import ./leads { Lead }
+import ./leads { Lead, Leads }
+
+// A gap has to work as a margin, and a margin of 0 means none. This is the next F64 above that.
+const smallest_gap = 5e-324
 
 pub type Verdict = won | lost
 
@@ -105,6 +108,21 @@ pub fn Standings.settle(edit self, lead: pure fn(Size, Size) -> Lead) {
   }
 }
 
+// The most by which any other survivor could be better than any of the leaders.
+pub fn Standings.gap(self, leaders: [Size], leads: Leads) -> F64 {
+  var gap = smallest_gap
+  others = @survivors_besides(leaders)
+  for leader in leaders {
+    for other in others { gap = max(gap, -leads.get(leader, other).low) }
+  }
+
+  gap
+}
+
+fn Standings.survivors_besides(self, leaders: [Size]) -> List<Size> {
+  @survivors().filter(candidate => not leaders.has(candidate))
+}
+
 fn Standings.sweep(edit self, verdict: Verdict, lead: pure fn(Size, Size) -> Lead) {
   claim is_start_of(old @decisions, @decisions) and cite_from(old @decisions.size, @decisions, lead)
   claim if @decisions.size == old @decisions.size {
@@ -165,7 +183,7 @@ fn Standings.has_room(self, verdict: Verdict) -> Bool {
 }
 
 // How many more candidates have to win, or to lose.
-fn Standings.open_places(self, verdict: Verdict) -> Int {
+pub fn Standings.open_places(self, verdict: Verdict) -> Int {
   total = if verdict == :won { @places } else { @verdicts.size - @places }
   total - @verdicts.count(other => other == verdict)
 }
