@@ -21,6 +21,8 @@ pub data Outcome {
   // The most by which another unresolved candidate could be better than a leader. It's none if the
   // race is decided, or if that's still the whole range of the scores.
   gap: F64? = none,
+  // How wide the range of the scores is. Any margin has to be narrower.
+  range_width: F64 = F64.infinity(),
 }
 
 // A report for people, with a line for each candidate, piece of evidence and earlier winner.
@@ -53,7 +55,12 @@ fn Outcome.lines(self) -> List<Text> {
     for winner in decision.earlier_winners { lines.push("  {describe_win(winner, @names)}") }
   }
 
-  for candidate in @unresolved { lines.push("unresolved: {printed(@names[candidate])}") }
+  for candidate in @unresolved {
+    lines.push("unresolved: {printed(@names[candidate])}")
+    if @leaders.has(candidate) { lines.push("  leads so far") }
+  }
+
+  if @gap is some(gap) { lines.push(describe_gap(gap, @range_width)) }
   lines
 }
 
@@ -73,6 +80,13 @@ fn describe(evidence: Evidence, names: [Text]) -> Text {
 
 fn describe_win(winner: Size, names: [Text]) -> Text {
   "{printed(names[winner])} had already won a place"
+}
+
+// If rounding up would suggest a margin that's refused as too wide, the gap is given in full.
+fn describe_gap(gap: F64, range_width: F64) -> Text {
+  short = rounded(gap, :up)
+  is_allowed = short.to_float() is some(margin) and margin < range_width
+  "A margin of {if is_allowed { short } else { "{gap}" }} would settle it."
 }
 
 // Without escapes, a line break in a name could start a line that reads as a verdict.

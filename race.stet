@@ -350,6 +350,7 @@ pub fn Race.outcome(self) -> Outcome {
     trials: @ledger.spent,
     leaders: if has_gap { leaders } else { [] },
     gap: if has_gap { gap } else { none },
+    range_width: @rules.width(),
   }
 }
 

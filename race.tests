@@ -192,6 +192,8 @@ test "a report says when the budget ran out" {
       c beats b by 0.0619 to 1.00, from 9 cases
     unresolved: a
     unresolved: c
+      leads so far
+    A margin of 0.168 would settle it.
     """
 }
 
@@ -203,7 +205,9 @@ test "a report says when the cases ran out, though a winner is known" {
       b beats a by 0.0619 to 1.00, from 9 cases
       b beats c by 0.0619 to 1.00, from 9 cases
     unresolved: a
+      leads so far
     unresolved: c
+    A margin of 0.116 would settle it.
     """
 }
 

@@ -18,15 +18,33 @@ test "an undecided race gives its leaders and their gap, and leaves them unresol
   race = steady_race(with_trials(100), [0.5, 0.52])
   expect race.outcome().leaders == [1] and race.outcome().unresolved == [0, 1]
   expect gap_of(race).is_near(0.07244, 1e-5) and gap_of(race) == race.lead(0, 1).high
+  expect "{race.outcome()}" == """
+    Not decided: the budget ran out after 100 trials.
+    unresolved: a
+    unresolved: b
+      leads so far
+    A margin of 0.0725 would settle it.
+    """
 }
 
 test "there are no leaders or gap while the gap is the whole range" {
   var race = steady_race(with_trials(8), [0.5, 0.5])
   expect race.outcome().leaders == [] and race.outcome().gap is none
+  expect "{race.outcome()}"
+    == "Not decided: the budget ran out after 8 trials.\nunresolved: a\nunresolved: b"
 
   race.raise_budget(Budget { trials: 10 })
   race.run(_ => 0.5)
   expect race.outcome().leaders == [0] and gap_of(race).is_near(0.9225, 1e-3)
+  expect "{race.outcome()}".lines()[1..]
+    == ["unresolved: a", "  leads so far", "unresolved: b", "A margin of 0.923 would settle it."]
+}
+
+// The gap is 0.9225 of the range at a confidence of 0.95, and just under all of it at this one.
+test "a report doesn't round the gap up to a margin that would be refused" {
+  race = steady_race(Rules { ..with_trials(10), confidence: 0.9653 }, [0.5, 0.5])
+  expect 0.999 < gap_of(race) < 1.0
+  expect "{race.outcome()}".lines().last() == "A margin of {gap_of(race)} would settle it."
 }
 
 test "a decided race has no leaders or gap" {
@@ -62,4 +80,11 @@ fn race_with_scores_pending() -> Race {
 test "a score doesn't count toward the lead until its case is compared" {
   outcome = race_with_scores_pending().outcome()
   expect outcome.state == :running and outcome.trials == 46 and outcome.leaders == [0]
+  expect "{outcome}" == """
+    Still running after 46 trials.
+    unresolved: a
+      leads so far
+    unresolved: b
+    A margin of 0.231 would settle it.
+    """
 }

@@ -44,8 +44,22 @@ fn expect_whole_report(outcome: Outcome) {
     }
   }
 
-  expect lines[at..].join("\n")
-    == outcome.unresolved.map(candidate => "unresolved: {outcome.names[candidate]}").join("\n")
+  for candidate in outcome.unresolved {
+    expect lines[at] == "unresolved: {outcome.names[candidate]}"
+    at += 1
+    if outcome.leaders.has(candidate) {
+      expect lines[at] == "  leads so far"
+      at += 1
+    }
+  }
+
+  if outcome.gap is some(gap) {
+    shown = number_in(lines[at].trim_prefix("A margin of ").trim_suffix(" would settle it."))
+    expect gap <= shown <= gap * 1.01 and shown < outcome.range_width
+    at += 1
+  }
+
+  expect at == lines.size
 }
 
 // Twelve candidates always score 1, twelve 0.5 and twelve 0, so a decision has up to 24 rivals.
