@@ -7,7 +7,7 @@ import ./standings { Decision, Evidence }
 pub type State = running | decided | out_of_trials | out_of_cases
 
 // Each candidate is in exactly one of winners, losers and unresolved. Those in the first two are
-// there at the stated confidence, whatever the state is.
+// there at the stated confidence, whatever the state is, though some may only be within the margin.
 pub data Outcome {
   state: State,
   names: List<Text>,
@@ -15,6 +15,8 @@ pub data Outcome {
   losers: List<Decision>,
   unresolved: List<Size>,
   trials: Size,  // How many were handed out.
+  // The margin that settled the race, if one did.
+  margin: F64? = none,
   // The unresolved candidates with the best means so far, one for each winning place that's open,
   // in the candidates' order. It's empty unless there's a gap.
   leaders: List<Size> = [],
@@ -47,9 +49,13 @@ fn Outcome.lines(self) -> List<Text> {
     every winner in decision.earlier_winners { result.has("  {describe_win(winner, @names)}") }
   }
 
-  var lines: List<Text> = ["{headline(@state)} after {@trials.with_noun("trial", "trials")}."]
+  within = if @margin is some(margin) { ", within a margin of {rounded(margin, :up)}" } else { "" }
+  var lines: List<Text> = [
+    "{headline(@state)} after {@trials.with_noun("trial", "trials")}{within}.",
+  ]
   for decision in @winners + @losers {
-    lines.push("{decision.verdict.name}: {printed(@names[decision.candidate])}")
+    mark = if decision.is_within_margin { " within the margin" } else { "" }
+    lines.push("{decision.verdict.name}{mark}: {printed(@names[decision.candidate])}")
     if decision.rivals_needed == 0 { lines.push("  every losing place was filled") }
     for evidence in decision.evidence { lines.push("  {describe(evidence, @names)}") }
     for winner in decision.earlier_winners { lines.push("  {describe_win(winner, @names)}") }
@@ -73,9 +79,15 @@ table headline(state: State) -> Str {
 
 fn describe(evidence: Evidence, names: [Text]) -> Text {
   lead = evidence.lead
-  "{printed(names[evidence.ahead])} beats {printed(names[evidence.behind])} "
-    + "by {rounded(lead.low, :down)} to {rounded(lead.high, :up)}, "
-    + "from {lead.cases.with_noun("case", "cases")}"
+  ahead = printed(names[evidence.ahead])
+  behind = printed(names[evidence.behind])
+  bounds = if lead.is_clear() {
+    "{ahead} beats {behind} by {rounded(lead.low, :down)} to {rounded(lead.high, :up)}"
+  } else {
+    "{behind} is at most {rounded(lead.low.abs(), :up)} better than {ahead}"
+  }
+
+  "{bounds}, from {lead.cases.with_noun("case", "cases")}"
 }
 
 fn describe_win(winner: Size, names: [Text]) -> Text {

@@ -2,7 +2,8 @@
 //
 // A race asks for its surviving candidates to be run on case 0, then on case 1, and so on. Each
 // time that they have all completed a case, it updates the bounds on their paired differences, and
-// accepts or drops those that the bounds set apart.
+// accepts or drops those that the bounds set apart. If you give a margin, it ends as soon as no
+// other survivor could be better than a leader by more than that.
 //
 // The confidence holds if the cases are independent draws from the workload that you care about. So
 // use the case's number as a seed, or as a position in a list that you've shuffled.
@@ -31,8 +32,9 @@ pub type Verdict = standings.Verdict
 
 pub type Race {
   names: List<Text>,
-  // Its budget is the first one. The ledger has the present one.
+  // Its budget and margin are the first ones. The ledger has the present budget.
   rules: Rules,
+  margin: F64,
   ledger: ledger.Ledger,
   leads: leads.Leads,
   totals: totals.Totals,
@@ -135,6 +137,7 @@ pub fn Race.new(names: [Text], rules: Rules) -> Race fails BadRules {
   var race = Race {
     names,
     rules,
+    margin: rules.margin,
     ledger: ledger.Ledger.new(names.size, rules.budget),
     leads: leads.Leads.new(names.size, rules.span(), 1.0 - rules.confidence),
     totals: totals.Totals.new(names.size, rules.span()),
@@ -192,7 +195,10 @@ pub fn Race.report(edit self, trial: Trial, score: F64) fails Refusal {
 
   if not @rules.allows(score) { fail :out_of_range(trial, score) }
   @ledger.record(trial, score)
-  while @compare_next_case() { @settle() }
+  while @compare_next_case() {
+    @settle()
+    @try_margin()
+  }
 }
 
 // The trials that were handed out and whose scores the race still needs, earliest case first. A
@@ -348,6 +354,7 @@ pub fn Race.outcome(self) -> Outcome {
     losers: @standings.decisions.filter(decision => decision.verdict == :lost),
     unresolved: @standings.survivors(),
     trials: @ledger.spent,
+    margin: @standings.margin,
     leaders: if has_gap { leaders } else { [] },
     gap: if has_gap { gap } else { none },
     range_width: @rules.width(),
@@ -408,6 +415,10 @@ fn Race.settle(edit self) {
   claim terminates
 
   @standings.settle((candidate, rival) => @leads.get(candidate, rival))
+}
+
+fn Race.try_margin(edit self) {
+  if @margin > 0.0 { @standings.settle_within(@margin, @leaders(), @leads) }
 }
 
 // The bounds have taken in every case that all the survivors have completed. A new race is up to

@@ -15,10 +15,19 @@ pub data Rules {
   // How many cases may be under way. More keeps more workers busy, but may spend trials on a
   // candidate that's about to be dropped.
   cases_at_once: Size = 1,
+  // How small a difference doesn't matter, in the scores' own units. 0 means that there's no
+  // margin.
+  margin: F64 = 0.0,
 }
 
 // Why a race can't be held.
-pub type BadRules = winners | score_range | confidence | cases_at_once | repeated_name(Text)
+pub type BadRules =
+  | winners
+  | score_range
+  | confidence
+  | cases_at_once
+  | repeated_name(Text)
+  | margin
 
 pub BadRules is Shown {
   fn text(self) -> Text {
@@ -28,6 +37,7 @@ pub BadRules is Shown {
       :confidence => "confidence must be above 0 and below 1"
       :cases_at_once => "cases_at_once must be at least 1"
       :repeated_name(name) => "two candidates are named {name}"
+      :margin => "margin must be at least 0, and narrower than the range of the scores"
     }
   }
 }
@@ -50,6 +60,13 @@ pub fn Rules.check(self, names: [Text]) fails BadRules {
     if seen.has(name) { fail :repeated_name(name) }
     seen.add(name)
   }
+
+  @check_margin(@margin)
+}
+
+// A margin as wide as the range would settle a race before its first trial.
+pub fn Rules.check_margin(self, margin: F64) fails BadRules {
+  if not 0.0 <= margin < @width() { fail :margin }
 }
 
 // This is negative if lower scores are better.
@@ -68,6 +85,7 @@ pub spec fn Rules.make_sense_for(self, names: [Text]) -> Bool {
     and width.abs() >= F64.smallest_normal()
     and 0.0 < @confidence < 1.0
     and @cases_at_once >= 1
+    and 0.0 <= @margin < width.abs()
     and every j in 0..names.size {
       every i in 0..j { names[i] != names[j] }
     }

@@ -26,6 +26,17 @@ test "a range that's too narrow for its bounds to be written in is refused" {
   expect Rules { ..usual, best_score: each(5e-324, -5e-324) }.check(pair) fails :score_range
 }
 
+test "a margin has to be from 0 up to the width of the range, whichever way is better" {
+  rules = each(usual, Rules { ..usual, worst_score: 1.0, best_score: 0.0 })
+  for margin in [-5e-324, 1.0, 2.0, F64.infinity(), F64.nan()] {
+    expect Rules { ..rules, margin }.check(pair) fails :margin
+  }
+
+  for margin in [0.0, -0.0, 5e-324, (1.0).nextafter(0.0)] {
+    expect Rules { ..rules, margin }.check(pair) succeeds
+  }
+}
+
 test "a range includes its ends, whichever is better" {
   rules = each(usual, Rules { ..usual, worst_score: 1.0, best_score: 0.0 })
   expect [0.0, 0.5, 1.0].all(score => rules.allows(score))

@@ -9,12 +9,15 @@ const smallest_gap = 5e-324
 
 pub type Verdict = won | lost
 
-// Bounds that show one candidate to be better than another.
+// Bounds that show one candidate to be better than another. In a decision that's within the margin,
+// they may only show that it's no more than the margin behind.
 pub data Evidence { ahead: Size, behind: Size, lead: Lead }
 
 // A loser is clearly behind enough rivals to fill the winning places that were still open, not
 // counting rivals that had already won. A winner is clearly ahead of enough rivals to fill the
 // losing places that were still open, not counting rivals that had already lost.
+//
+// If a margin settles the race, a loser's rivals are the leaders, and a winner needs none.
 pub data Decision {
   candidate: Size,
   verdict: Verdict,
@@ -25,6 +28,8 @@ pub data Decision {
   // For a loser, the winners that were accepted before it was dropped, in the order of their
   // acceptance. They had taken the winning places that weren't open. For a winner, it's empty.
   earlier_winners: List<Size> = [],
+  // Whether it was the margin that decided this. If not, the verdict is exactly right.
+  is_within_margin: Bool = false,
 }
 
 pub type Standings {
@@ -34,6 +39,8 @@ pub type Standings {
   pub readonly verdicts: List<Verdict?>,
   // Oldest first.
   pub readonly decisions: List<Decision>,
+  // The margin that settled the race, if one did.
+  pub readonly margin: F64? = none,
 }
   claim 1 <= @places <= @verdicts.size
   claim tally(@verdicts, :won) <= @places and tally(@verdicts, :lost) <= @verdicts.size - @places
@@ -105,6 +112,40 @@ pub fn Standings.settle(edit self, lead: pure fn(Size, Size) -> Lead) {
     @sweep(:lost, lead)
     @sweep(:won, lead)
     if @decisions.size == decided { return }
+  }
+}
+
+// Decides the race for the leaders, if no other survivor could be better than any of them by more
+// than the margin.
+pub fn Standings.settle_within(edit self, margin: F64, leaders: [Size], leads: Leads) {
+  if leaders.is_empty() or not @gap(leaders, leads) <= margin { return }
+  @margin = margin
+  earlier_winners = @winners()
+  for loser in @survivors_besides(leaders) {
+    @verdicts[loser] = :lost
+    @decisions.push(Decision {
+      candidate: loser,
+      verdict: :lost,
+      rivals_needed: leaders.size,
+      evidence: leaders.map(ahead => Evidence {
+        ahead,
+        behind: loser,
+        lead: leads.get(ahead, loser),
+      }),
+      earlier_winners,
+      is_within_margin: true,
+    })
+  }
+
+  for leader in leaders {
+    @verdicts[leader] = :won
+    @decisions.push(Decision {
+      candidate: leader,
+      verdict: :won,
+      rivals_needed: 0,
+      evidence: [],
+      is_within_margin: true,
+    })
   }
 }
 

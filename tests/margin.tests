@@ -1,5 +1,5 @@
 // Near ties: who leads them and by what gap, and how a margin settles them.
-import race { Budget, Outcome, Race, Rules, Trial }
+import race { Budget, Decision, Race, Rules, Trial }
 
 const names: List<Text> = ["a", "b", "c", "d"]
 const usual = Rules { worst_score: 0.0, best_score: 1.0, budget: Budget { trials: 1000 } }
@@ -87,4 +87,98 @@ test "a score doesn't count toward the lead until its case is compared" {
     unresolved: b
     A margin of 0.231 would settle it.
     """
+}
+
+// Each decision's candidate, whether it's within the margin, and how many rivals it needed.
+fn summary(decisions: [Decision]) -> List<(Size, Bool, Size)> {
+  decisions.map(made => (made.candidate, made.is_within_margin, made.rivals_needed))
+}
+
+test "a margin settles a tie for the earlier candidate" {
+  outcome = steady_race(Rules { ..usual, margin: 0.1 }, [0.5, 0.5, 0.0]).outcome()
+  expect outcome.margin == 0.1 and outcome.leaders == [] and outcome.gap is none
+  expect "{outcome}" == """
+    Decided after 131 trials, within a margin of 0.100.
+    won within the margin: a
+      every losing place was filled
+    lost: c
+      a beats c by 0.0245 to 1.00, from 15 cases
+      b beats c by 0.0245 to 1.00, from 15 cases
+    lost within the margin: b
+      b is at most 0.0995 better than a, from 58 cases
+    """
+}
+
+test "a loser within the margin names the winner that had already won outright" {
+  outcome = steady_race(Rules { ..usual, winners: 2, margin: 0.1 }, [1.0, 0.5, 0.5]).outcome()
+  expect summary(outcome.winners) == [(0, false, 1), (1, true, 0)]
+  expect summary(outcome.losers) == [(2, true, 1)]
+  expect "{outcome}" == """
+    Decided after 131 trials, within a margin of 0.100.
+    won: a
+      a beats b by 0.0245 to 1.00, from 15 cases
+      a beats c by 0.0245 to 1.00, from 15 cases
+    won within the margin: b
+      every losing place was filled
+    lost within the margin: c
+      c is at most 0.0995 better than b, from 58 cases
+      a had already won a place
+    """
+}
+
+test "each loser within the margin names every leader, and all go in the order of the list" {
+  outcome = steady_race(Rules { ..usual, winners: 2, margin: 0.3 }, [0.5, 0.75, 0.5, 0.4]).outcome()
+  expect summary(outcome.winners) == [(0, true, 0), (1, true, 0)]
+  expect summary(outcome.losers) == [(2, true, 2), (3, true, 2)]
+  expect "{outcome}" == """
+    Decided after 88 trials, within a margin of 0.300.
+    won within the margin: a
+      every losing place was filled
+    won within the margin: b
+      every losing place was filled
+    lost within the margin: c
+      c is at most 0.296 better than a, from 22 cases
+      c is at most 0.0711 better than b, from 22 cases
+    lost within the margin: d
+      d is at most 0.200 better than a, from 22 cases
+      b beats d by 0.00676 to 0.721, from 22 cases
+    """
+}
+
+const seconds = Rules { ..usual, worst_score: 60.0, best_score: 0.0 }
+
+test "a margin is in the scores' own units, even if lower ones are better" {
+  expect "{steady_race(Rules { ..seconds, margin: 5.0 }, [12.0, 10.0, 11.0]).outcome()}" == """
+    Decided after 174 trials, within a margin of 5.00.
+    won within the margin: b
+      every losing place was filled
+    lost within the margin: a
+      a is at most 4.00 better than b, from 58 cases
+    lost within the margin: c
+      c is at most 4.98 better than b, from 58 cases
+    """
+}
+
+test "a bad margin is refused" {
+  margin = each(-1.0, 60.0, F64.infinity(), F64.nan())
+  expect Race.new(names, Rules { ..seconds, margin }) fails :margin
+}
+
+test "a race that's decided without its margin doesn't mention it" {
+  outcome = steady_race(Rules { ..usual, margin: 0.01 }, [1.0, 0.0]).outcome()
+  expect outcome == steady_race(usual, [1.0, 0.0]).outcome() and outcome.margin is none
+  expect not (outcome.winners + outcome.losers).any(made => made.is_within_margin)
+  expect "{outcome}".starts_with("Decided after 14 trials.\n")
+    and not "{outcome}".contains("margin")
+}
+
+test "a name is escaped in a decision within the margin" {
+  var race = Race.new(["a\r", "b\n"], Rules { ..usual, margin: 0.5 })
+  race.run(_ => 0.5)
+  expect "{race.outcome()}".lines()[1..] == [
+    `won within the margin: a\u{d}`,
+    "  every losing place was filled",
+    `lost within the margin: b\u{a}`,
+    `  b\u{a} is at most 0.462 better than a\u{d}, from 10 cases`,
+  ]
 }
