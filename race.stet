@@ -252,6 +252,14 @@ pub fn Race.raise_budget(edit self, budget: Budget) fails BudgetLowered {
   @ledger.raise(budget)
 }
 
+// Replaces the margin with any other, or with 0 for none, and tries it at once. Choosing it after
+// seeing the outcome costs no confidence. It has no effect on a race that's already decided.
+pub fn Race.set_margin(edit self, margin: F64) fails BadRules {
+  @rules.check_margin(margin)
+  @margin = margin
+  @try_margin()
+}
+
 // The present bounds on how much better a candidate is than a rival. They stop changing once either
 // is accepted or dropped.
 pub fn Race.lead(self, candidate: Size, rival: Size) -> Lead {

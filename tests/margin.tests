@@ -159,9 +159,17 @@ test "a margin is in the scores' own units, even if lower ones are better" {
     """
 }
 
-test "a bad margin is refused" {
+test "a bad margin is refused, at the start or later, and changes nothing" {
   margin = each(-1.0, 60.0, F64.infinity(), F64.nan())
   expect Race.new(names, Rules { ..seconds, margin }) fails :margin
+
+  scores = [12.0, 10.0, 11.0]
+  rules = Rules { ..seconds, margin: 5.0 }
+  var race = Race.new(names[..3], rules)
+  expect race.set_margin(margin) fails :margin
+  race.run(trial => scores[trial.candidate])
+  expect race.set_margin(margin) fails :margin
+  expect race.outcome() == steady_race(rules, scores).outcome()
 }
 
 test "a race that's decided without its margin doesn't mention it" {
@@ -181,4 +189,81 @@ test "a name is escaped in a decision within the margin" {
     `lost within the margin: b\u{a}`,
     `  b\u{a} is at most 0.462 better than a\u{d}, from 10 cases`,
   ]
+}
+
+test "a new margin leaves a decided race as it was" {
+  scores: List<F64> = each([0.5, 0.5, 0.0], [1.0, 0.0, 0.0])
+  var race = steady_race(Rules { ..usual, margin: 0.1 }, scores)
+  before = race.outcome()
+  race.set_margin(each(0.5, 0.01, 0.0))
+  expect before.state == :decided and race.outcome() == before
+}
+
+test "the gap is the least margin that decides a race whose budget or cases have run out" {
+  budget = each(Budget { trials: 100 }, Budget { trials: 1000, cases: 50 })
+  var race = steady_race(Rules { ..usual, budget }, [0.5, 0.52])
+  before = race.outcome()
+  race.set_margin(each(0.07, gap_of(race).nextafter(0.0)))
+  expect race.outcome() == before
+
+  race.set_margin(gap_of(race))
+  expect "{race.outcome()}" == """
+    Decided after 100 trials, within a margin of 0.0725.
+    won within the margin: b
+      every losing place was filled
+    lost within the margin: a
+      a is at most 0.0725 better than b, from 50 cases
+    """
+}
+
+test "a new margin decides a race at once, though scores are pending" {
+  var race = race_with_scores_pending()
+  race.set_margin(0.25)
+  outcome = race.outcome()
+  expect outcome.state == :decided and outcome.trials == 46 and outcome.margin == 0.25
+  expect summary(outcome.winners) == [(0, true, 0)]
+    and outcome.losers[0].evidence[0].lead.cases == 20
+  expect race.pending().is_empty() and race.next_trial() is none
+
+  race.report(Trial { candidate: 0, case: 20 }, 0.0)
+  expect race.outcome() == outcome
+}
+
+test "a race goes on by its latest margin, whether that's larger, smaller or none" {
+  margin = each(0.15, 0.05, 0.0)
+  var race = steady_race(Rules { ..with_trials(40), margin: 0.1 }, [0.5, 0.5])
+  race.set_margin(margin)
+  race.raise_budget(usual.budget)
+  race.run(_ => 0.5)
+  expect race.outcome() == steady_race(Rules { ..usual, margin }, [0.5, 0.5]).outcome()
+}
+
+test "the margin is tried after each of the cases that one late score releases" {
+  var race = Race.new(["a", "b"], Rules { ..usual, margin: 0.5, cases_at_once: 40 })
+  late = race.next_trial() else panic("a new race has a trial")
+  while race.next_trial() is some(trial) { race.report(trial, 0.5) }
+  race.report(late, 0.5)
+  expect race.outcome().margin == 0.5 and race.lead(0, 1).cases == 10
+}
+
+// In the narrowest range, a bound that's very near 0 is rounded to it.
+fn three_straight_wins(confidence: F64) -> Race {
+  best_score = F64.smallest_normal()
+  steady_race(Rules { ..with_trials(6), best_score, confidence }, [best_score, 0.0])
+}
+
+test "a gap works as a margin even if the bound is exactly 0" {
+  // This finds the lowest confidence at which the lead isn't clear.
+  var clear = 0.25, unclear = 0.5
+  for _ in 0..60 {
+    middle = (clear + unclear) / 2.0
+    if three_straight_wins(middle).state() == :decided { clear = middle } else { unclear = middle }
+  }
+
+  var race = three_straight_wins(unclear)
+  race.set_margin(0.0)
+  expect race.lead(0, 1).low == 0.0 and race.state() == :out_of_trials
+
+  race.set_margin(gap_of(race))
+  expect "{race.outcome()}".lines().last() == "  b is at most 0 better than a, from 3 cases"
 }
