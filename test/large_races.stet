@@ -3,8 +3,15 @@ import race { Budget, Outcome, Race, Rules }
 import random
 
 // Each candidate's mean is `step` above that of the one before it.
-fn hold(candidates: Size, winners: Size, step: F64) -> Outcome {
-  rules = Rules { worst_score: 0.0, best_score: 1.0, winners, budget: Budget { trials: 1_000_000 } }
+fn hold(candidates: Size, winners: Size, step: F64, margin: F64 = 0.0) -> Outcome {
+  rules = Rules {
+    worst_score: 0.0,
+    best_score: 1.0,
+    winners,
+    margin,
+    budget: Budget { trials: 1_000_000 },
+  }
+
   var race = Race.new(List.filled_by(candidates, n => "c{n}"), rules), rng = random.new(1)
   race.run(trial => step * F64(trial.candidate) + 0.1 * rng.float())
   race.outcome()
@@ -24,5 +31,15 @@ fn main() {
   long = hold(2, 1, 0.0)
   if long.state != :out_of_trials or long.trials != 1_000_000 or long.unresolved != [0, 1] {
     panic("the long tie wasn't left unresolved")
+  }
+
+  wide_tie = hold(200, 100, 0.0, margin: 0.1)
+  if wide_tie.margin != 0.1 or wide_tie.losers.any(loser => loser.evidence.size != 100) {
+    panic("the wide tie wasn't settled within its margin")
+  }
+
+  long_tie = hold(2, 1, 0.0, margin: 0.0002)
+  if long_tie.margin != 0.0002 or long_tie.trials < 100_000 {
+    panic("the long tie wasn't settled within its margin")
   }
 }

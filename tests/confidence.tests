@@ -1,5 +1,5 @@
 // Holds many races whose true means are known, and counts the mistakes. The seeds are fixed.
-import race { BadRules, Budget, Race, Rules, Trial }
+import race { BadRules, Budget, Outcome, Race, Rules, Trial }
 import random
 
 const names: List<Text> = ["a", "b", "c"]
@@ -26,6 +26,37 @@ test "few races ever show a wrong bound, though they're checked after every tria
   }
 
   expect mistakes <= 40
+}
+
+// Whether a loser's true mean is above a winner's by more than the margin that settled the race.
+fn is_beyond_margin(outcome: Outcome, means: [F64]) -> Bool {
+  margin = outcome.margin else 0.0
+  outcome.losers.any(loser => {
+    outcome.winners.any(winner => means[loser.candidate] - means[winner.candidate] > margin)
+  })
+}
+
+// After every trial, this caller sees what would come of giving the gap as the margin.
+test "few races could be settled for the wrong leaders by a margin that's picked in hindsight" {
+  means = each([0.4, 0.5, 0.6], [0.6, 0.65, 0.95])
+  winners = Size(each(1, 2))
+  var rng = random.new(3), mistakes = 0, settled = 0
+  for _ in 0..50 {
+    var race = Race.new(names, Rules { ..usual, winners, confidence: 0.8 }), is_wrong = false
+    while race.next_trial() is some(trial) {
+      race.report(trial, coin(edit rng, means[trial.candidate]))
+      gap = race.outcome().gap else continue
+      var hasty = copy race
+      hasty.set_margin(gap)
+      expect hasty.state() == :decided
+      settled += 1
+      if is_beyond_margin(hasty.outcome(), means) { is_wrong = true }
+    }
+
+    if is_wrong { mistakes += 1 }
+  }
+
+  expect mistakes <= 10 and settled > 1000
 }
 
 // a scores 1 on 19 cases in 20, so it nearly always looks best at first. But its mean is the
