@@ -53,14 +53,29 @@ fn Outcome.lines(self) -> List<Text> {
   var lines: List<Text> = [
     "{headline(@state)} after {@trials.with_noun("trial", "trials")}{within}.",
   ]
-  for decision in @winners + @losers {
-    mark = if decision.is_within_margin { " within the margin" } else { "" }
-    lines.push("{decision.verdict.name}{mark}: {printed(@names[decision.candidate])}")
+  decisions = @winners + @losers
+  for at, decision in decisions {
+    invariant every earlier in decisions[..at] {
+      every evidence in earlier.evidence { lines.has("  {describe(evidence, @names)}") }
+    }
+
+    invariant every earlier in decisions[..at] {
+      every winner in earlier.earlier_winners { lines.has("  {describe_win(winner, @names)}") }
+    }
+
+    lines.push(describe_verdict(decision, @names))
     if decision.rivals_needed == 0 { lines.push("  every losing place was filled") }
     for evidence in decision.evidence { lines.push("  {describe(evidence, @names)}") }
     for winner in decision.earlier_winners { lines.push("  {describe_win(winner, @names)}") }
   }
 
+  lines + @unresolved_lines()
+}
+
+fn Outcome.unresolved_lines(self) -> List<Text> {
+  claim if @gap is some(gap) { result.last() == describe_gap(gap, @range_width) }
+
+  var lines = List<Text>()
   for candidate in @unresolved {
     lines.push("unresolved: {printed(@names[candidate])}")
     if @leaders.has(candidate) { lines.push("  leads so far") }
@@ -75,6 +90,11 @@ table headline(state: State) -> Str {
   :decided       => "Decided"
   :out_of_trials => "Not decided: the budget ran out"
   :out_of_cases  => "Not decided: the cases ran out"
+}
+
+fn describe_verdict(decision: Decision, names: [Text]) -> Text {
+  mark = if decision.is_within_margin { " within the margin" } else { "" }
+  "{decision.verdict.name}{mark}: {printed(names[decision.candidate])}"
 }
 
 fn describe(evidence: Evidence, names: [Text]) -> Text {

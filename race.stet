@@ -89,6 +89,8 @@ pub type Race {
       is_from_scores(item.lead, item.ahead, item.behind, @ledger, @rules, @names.size)
     }
   }
+  claim @standings.is_whole()
+  claim 0.0 <= @margin < span_of(@rules).abs()
   // These two keep a race from stalling.
   claim @rules.cases_at_once >= 1
   claim every pub method {
@@ -114,6 +116,15 @@ pub type Race {
   // What the caller declared stays as it was, unless they raise the budget.
   claim every pub method { @names == old @names and identical(@rules, old @rules) }
   claim every pub method except [raise_budget] { @ledger.budget == old @ledger.budget }
+  claim every pub method except [set_margin] { identical(@margin, old @margin) }
+  // A race is only settled by the margin that it has, and a decided one keeps its outcome.
+  claim every pub method {
+    identical(@standings.margin, old @standings.margin)
+      or (@margin > 0.0 and identical(@standings.margin, some(@margin)))
+  }
+  claim every pub method {
+    if (old @standings).survivors().is_empty() { identical(@standings, old @standings) }
+  }
   claim every pub method except [next_trial, run] { @ledger.spent == old @ledger.spent }
   // A caller may have no more cases than its limit, so no call can lift that.
   claim every pub method {
@@ -130,6 +141,8 @@ pub fn Race.new(names: [Text], rules: Rules) -> Race fails BadRules {
       and identical(result.rules, rules)
       and result.ledger.budget == rules.budget
       and result.ledger.spent == 0
+      and identical(result.margin, rules.margin)
+      and result.standings.margin is none
       and result.is_up_to_date()
   }
 
@@ -255,6 +268,28 @@ pub fn Race.raise_budget(edit self, budget: Budget) fails BudgetLowered {
 // Replaces the margin with any other, or with 0 for none, and tries it at once. Choosing it after
 // seeing the outcome costs no confidence. It has no effect on a race that's already decided.
 pub fn Race.set_margin(edit self, margin: F64) fails BadRules {
+  claim never panics
+  claim terminates
+  claim succeeds == (0.0 <= margin < span_of(old @rules).abs())
+  claim if succeeds {
+    identical(@margin, margin)
+  } else {
+    fails :margin and identical(self, old self)
+  }
+
+  // The gap that the outcome gives is a good margin, and the least that decides the race.
+  claim if (old self).outcome().gap is some(gap) {
+    (margin != gap or succeeds)
+      and if succeeds and margin >= gap {
+        @state() == :decided and every candidate in (old self).outcome().unresolved {
+          (@standings.verdicts[candidate] == Verdict.won)
+            == (old self).outcome().leaders.has(candidate)
+        }
+      } else {
+        identical(@standings, old @standings)
+      }
+  }
+
   @rules.check_margin(margin)
   @margin = margin
   @try_margin()
@@ -338,16 +373,36 @@ pub fn Race.outcome(self) -> Outcome {
   claim identical(result.winners, @standings.decisions.filter(made => made.verdict == :won))
   claim identical(result.losers, @standings.decisions.filter(made => made.verdict == :lost))
 
-  // Take any true verdicts. If no cited bound contradicts them, then neither does the outcome.
+  // Take any true verdicts. If no cited bound contradicts them, then neither does a decision that
+  // isn't marked as within the margin.
   claim every truth: [Verdict] {
     if standings.is_possible(truth, @names.size, @rules.winners)
         and standings.cite_only_truths(result.winners, truth)
         and standings.cite_only_truths(result.losers, truth) {
-      (every made in result.winners { truth[made.candidate] == :won })
-        and every made in result.losers { truth[made.candidate] == :lost }
+      (every made in result.winners { made.is_within_margin or truth[made.candidate] == :won })
+        and every made in result.losers { made.is_within_margin or truth[made.candidate] == :lost }
     }
   }
 
+  claim identical(result.margin, @standings.margin)
+  claim result.margin is none or result.state == :decided
+  claim (result.margin is not none)
+    == any made in result.winners + result.losers { made.is_within_margin }
+  claim every made in result.winners + result.losers { made.keeps_to(result.margin) }
+  claim if result.gap is some(gap) {
+    0.0 < gap < span_of(@rules).abs()
+      and result.state != :decided
+      and @standings.could_lead(result.leaders)
+      and result.leaders == @leaders()
+      and identical(gap, @standings.gap(@leaders(), @leads))
+  } else {
+    result.leaders.is_empty()
+      and (result.state == :decided
+        or not @standings.gap(@leaders(), @leads) < span_of(@rules).abs())
+  }
+
+  prove @standings.decisions.filter(made => made.verdict == :won).size
+    == standings.tally(@standings.verdicts, :won)
   prove if @standings.survivors().is_empty() {
     standings.tally(@standings.verdicts, :won) == @rules.winners
   }
@@ -371,6 +426,8 @@ pub fn Race.outcome(self) -> Outcome {
 
 // The survivors with the best means so far, as many as there are winning places open.
 fn Race.leaders(self) -> List<Size> {
+  claim @standings.could_lead(result)
+
   @totals.best(@standings.survivors(), @standings.open_places(:won))
 }
 
@@ -421,11 +478,25 @@ fn Race.compare_next_case(edit self) -> Bool {
 // it can't see that it's only given candidates.
 fn Race.settle(edit self) {
   claim terminates
+  claim identical(self, Race { ..old self, standings: @standings })
 
   @standings.settle((candidate, rival) => @leads.get(candidate, rival))
 }
 
 fn Race.try_margin(edit self) {
+  spec leaders = (old self).leaders()
+  spec gap = (old @standings).gap(leaders, old @leads)
+
+  claim identical(self, Race { ..old self, standings: @standings })
+  claim standings.is_start_of(old @standings.decisions, @standings.decisions)
+  claim if not leaders.is_empty() and gap <= @margin {
+    identical(@standings.margin, some(@margin))
+      and @margin > 0.0
+      and @standings.is_settled_for(leaders, old @standings)
+  } else {
+    identical(self, old self)
+  }
+
   if @margin > 0.0 { @standings.settle_within(@margin, @leaders(), @leads) }
 }
 

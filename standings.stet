@@ -61,10 +61,14 @@ pub type Standings {
     made.earlier_winners == if made.verdict == :lost { winners_among(@decisions[..at]) } else { [] }
   }
   claim every made in @decisions { made.verdict == :won or made.accounts_for(@places) }
-  // A verdict can only be wrong if some bound that was cited is wrong.
+  claim (@margin is not none) == any made in @decisions { made.is_within_margin }
+  claim every made in @decisions { made.keeps_to(@margin) }
+  claim name_every_leader(@decisions)
+  // Unless it's within the margin, a verdict can only be wrong if some bound that was cited is
+  // wrong.
   claim every truth: [Verdict] {
     if is_possible(truth, @verdicts.size, @places) and cite_only_truths(@decisions, truth) {
-      agree_with(@verdicts, truth)
+      if @margin is none { agree_with(@verdicts, truth) } else { are_right(@decisions, truth) }
     }
   }
 
@@ -74,6 +78,7 @@ pub fn Standings.new(candidates: Size, places: Size) -> Standings {
   claim result.places == places
     and result.verdicts.size == candidates
     and result.decisions.is_empty()
+    and result.margin is none
 
   Standings { places, verdicts: List<Verdict?>.filled(candidates, none), decisions: [] }
 }
@@ -82,12 +87,14 @@ pub fn Standings.new(candidates: Size, places: Size) -> Standings {
 pub fn Standings.survivors(self) -> List<Size> {
   claim every candidate in result { candidate < @verdicts.size and @verdicts[candidate] is none }
   claim every candidate, verdict in @verdicts { verdict is not none or result.has(candidate) }
-  claim every j in 0..result.size {
-    every i in 0..j { result[i] < result[j] }
-  }
+  claim is_ascending(result)
+  claim result.size == @verdicts.size - tally(@verdicts, :won) - tally(@verdicts, :lost)
 
   var survivors = List<Size>()
   for candidate, verdict in @verdicts {
+    invariant survivors.size
+      == candidate - tally(@verdicts[..candidate], :won) - tally(@verdicts[..candidate], :lost)
+
     if verdict is none { survivors.push(candidate) }
   }
 
@@ -96,7 +103,11 @@ pub fn Standings.survivors(self) -> List<Size> {
 
 // Makes every decision that the bounds allow. lead(a, b) is a's lead over b.
 pub fn Standings.settle(edit self, lead: pure fn(Size, Size) -> Lead) {
+  proved require @is_whole()
+
   claim @places == old @places and @verdicts.size == old @verdicts.size
+  claim identical(@margin, old @margin) and @is_whole()
+  claim if (old self).survivors().is_empty() { identical(self, old self) }
   claim every i, verdict in old @verdicts { verdict is none or @verdicts[i] == verdict }
   claim is_start_of(old @decisions, @decisions)
   claim cite_from(old @decisions.size, @decisions, lead)
@@ -118,39 +129,129 @@ pub fn Standings.settle(edit self, lead: pure fn(Size, Size) -> Lead) {
 // Decides the race for the leaders, if no other survivor could be better than any of them by more
 // than the margin.
 pub fn Standings.settle_within(edit self, margin: F64, leaders: [Size], leads: Leads) {
-  if leaders.is_empty() or not @gap(leaders, leads) <= margin { return }
-  @margin = margin
-  earlier_winners = @winners()
-  for loser in @survivors_besides(leaders) {
-    @verdicts[loser] = :lost
-    @decisions.push(Decision {
-      candidate: loser,
-      verdict: :lost,
-      rivals_needed: leaders.size,
-      evidence: leaders.map(ahead => Evidence {
-        ahead,
-        behind: loser,
-        lead: leads.get(ahead, loser),
-      }),
-      earlier_winners,
-      is_within_margin: true,
-    })
+  proved require @could_lead(leaders), leads.candidates() == @verdicts.size, @is_whole()
+
+  claim @places == old @places and @verdicts.size == old @verdicts.size and @is_whole()
+  claim is_start_of(old @decisions, @decisions)
+  claim cite_from(old @decisions.size, @decisions, (a, b) => leads.get(a, b))
+  claim if not leaders.is_empty() and (old self).gap(leaders, leads) <= margin {
+    identical(@margin, some(margin)) and @is_settled_for(leaders, old self)
+  } else {
+    identical(self, old self)
   }
 
-  for leader in leaders {
-    @verdicts[leader] = :won
-    @decisions.push(Decision {
-      candidate: leader,
-      verdict: :won,
-      rivals_needed: 0,
-      evidence: [],
-      is_within_margin: true,
-    })
+  if leaders.is_empty() or not @gap(leaders, leads) <= margin { return }
+  losers = @survivors_besides(leaders)
+  for at, loser in losers {
+    invariant @places == old @places and @verdicts.size == old @verdicts.size
+    invariant is_start_of(old @decisions, @decisions)
+    invariant cite_from(old @decisions.size, @decisions, (a, b) => leads.get(a, b))
+    invariant identical(@margin, if at == 0 { none } else { some(margin) })
+    invariant every candidate, verdict in old @verdicts {
+      @verdicts[candidate] == if losers[..at].has(candidate) { some(Verdict.lost) } else { verdict }
+    }
+
+    invariant tally(@verdicts, :won) == tally(old @verdicts, :won)
+    invariant tally(@verdicts, :lost) == tally(old @verdicts, :lost) + at
+    invariant every made in @decisions {
+      not made.is_within_margin or (made.verdict == :lost and made.names(leaders))
+    }
+
+    @drop_within(margin, loser, leaders, leads)
   }
+
+  for at, leader in leaders {
+    invariant @places == old @places and @verdicts.size == old @verdicts.size
+    invariant is_start_of(old @decisions, @decisions)
+    invariant cite_from(old @decisions.size, @decisions, (a, b) => leads.get(a, b))
+    invariant identical(@margin, if at == 0 and losers.is_empty() { none } else { some(margin) })
+    invariant every candidate, verdict in old @verdicts {
+      @verdicts[candidate]
+        == if losers.has(candidate) {
+          some(Verdict.lost)
+        } else if leaders[..at].has(candidate) {
+          some(Verdict.won)
+        } else {
+          verdict
+        }
+    }
+
+    invariant tally(@verdicts, :won) == tally(old @verdicts, :won) + at
+    invariant tally(@verdicts, :lost) == @verdicts.size - @places
+    invariant every made in @decisions {
+      not made.is_within_margin or made.verdict == :won or made.names(leaders)
+    }
+
+    @accept_within(margin, leader)
+  }
+}
+
+fn Standings.drop_within(edit self, margin: F64, loser: Size, leaders: [Size], leads: Leads) {
+  proved require @could_lead(leaders), leads.candidates() == @verdicts.size
+  proved require @can_decide_within(margin, loser), not leaders.has(loser)
+  proved require tally(@verdicts, :lost) < @verdicts.size - @places
+  proved require every leader in leaders { -leads.get(leader, loser).low <= margin }
+  proved require every made in @decisions { not made.is_within_margin or made.verdict == :lost }
+
+  claim @has_decided_within(old self, margin, loser, :lost)
+  claim @decisions[old @decisions.size].names(leaders)
+  claim cite_from(old @decisions.size, @decisions, (a, b) => leads.get(a, b))
+
+  made = Decision {
+    candidate: loser,
+    verdict: :lost,
+    rivals_needed: leaders.size,
+    evidence: leaders.map(ahead => Evidence {
+      ahead,
+      behind: loser,
+      lead: leads.get(ahead, loser),
+    }),
+    earlier_winners: @winners(),
+    is_within_margin: true,
+  }
+
+  @margin = margin
+  @verdicts[loser] = :lost
+  @decisions.push(made)
+}
+
+fn Standings.accept_within(edit self, margin: F64, leader: Size) {
+  proved require @can_decide_within(margin, leader)
+  proved require tally(@verdicts, :won) < @places,
+    tally(@verdicts, :lost) == @verdicts.size - @places
+  proved require every made in @decisions {
+    not made.is_within_margin
+      or made.verdict == :won
+      or any item in made.evidence { item.ahead == leader }
+  }
+
+  claim @has_decided_within(old self, margin, leader, :won)
+  claim @decisions[old @decisions.size].evidence.is_empty()
+
+  @margin = margin
+  @verdicts[leader] = :won
+  @decisions.push(Decision {
+    candidate: leader,
+    verdict: :won,
+    rivals_needed: 0,
+    evidence: [],
+    is_within_margin: true,
+  })
 }
 
 // The most by which any other survivor could be better than any of the leaders.
 pub fn Standings.gap(self, leaders: [Size], leads: Leads) -> F64 {
+  proved require @could_lead(leaders), leads.candidates() == @verdicts.size
+
+  claim not result <= 0.0
+  claim result.is_nan() or every leader in leaders {
+    every other in @survivors_besides(leaders) { -leads.get(leader, other).low <= result }
+  }
+
+  claim result.is_nan() or result == smallest_gap or any leader in leaders {
+    any other in @survivors_besides(leaders) { -leads.get(leader, other).low == result }
+  }
+
   var gap = smallest_gap
   others = @survivors_besides(leaders)
   for leader in leaders {
@@ -161,10 +262,26 @@ pub fn Standings.gap(self, leaders: [Size], leads: Leads) -> F64 {
 }
 
 fn Standings.survivors_besides(self, leaders: [Size]) -> List<Size> {
-  @survivors().filter(candidate => not leaders.has(candidate))
+  proved require @could_lead(leaders)
+
+  claim every candidate: Size {
+    result.has(candidate) == (@survivors().has(candidate) and not leaders.has(candidate))
+  }
+
+  claim is_ascending(result)
+  claim result.size == @verdicts.size - @places - tally(@verdicts, :lost)
+
+  survivors = @survivors()
+  others = survivors.filter(candidate => not leaders.has(candidate))
+  proof the_rest_are_counted(survivors, leaders)
+  prove others.size == survivors.size - leaders.size
+  others
 }
 
 fn Standings.sweep(edit self, verdict: Verdict, lead: pure fn(Size, Size) -> Lead) {
+  proved require @is_whole()
+
+  claim identical(@margin, old @margin) and @is_whole()
   claim is_start_of(old @decisions, @decisions) and cite_from(old @decisions.size, @decisions, lead)
   claim if @decisions.size == old @decisions.size {
     identical(self, old self)
@@ -188,8 +305,9 @@ fn Standings.try_to_decide(
   verdict: Verdict,
   lead: pure fn(Size, Size) -> Lead,
 ) {
-  proved require candidate < @verdicts.size
+  proved require candidate < @verdicts.size, @is_whole()
 
+  claim identical(@margin, old @margin) and @is_whole()
   claim is_start_of(old @decisions, @decisions) and cite_from(old @decisions.size, @decisions, lead)
 
   if @verdicts[candidate] is not none or not @has_room(verdict) { return }
@@ -235,7 +353,7 @@ fn Standings.evidence_for(
   verdict: Verdict,
   lead: pure fn(Size, Size) -> Lead,
 ) -> List<Evidence> {
-  claim is_evidence_for(result, candidate, verdict, @verdicts.size)
+  claim is_evidence_for(result, candidate, verdict, @verdicts.size) and are_clear(result)
   claim result.size == @clear_rivals(candidate, verdict, @verdicts.size, lead)
   claim every evidence in result {
     @verdicts[evidence.rival(verdict)] != opposite(verdict)
@@ -314,9 +432,88 @@ spec fn cite_from(first: Int, decisions: [Decision], lead: pure fn(Size, Size) -
   }
 }
 
+// They're different survivors, in order, and there's one for each winning place that's open.
+pub spec fn Standings.could_lead(self, leaders: [Size]) -> Bool {
+  leaders.size == @places - tally(@verdicts, :won)
+    and (every leader in leaders { leader < @verdicts.size and @verdicts[leader] is none })
+    and is_ascending(leaders)
+}
+
+pub spec fn is_ascending(candidates: [Size]) -> Bool {
+  every j in 0..candidates.size {
+    every i in 0..j { candidates[i] < candidates[j] }
+  }
+}
+
+// A margin decides nobody unless it settles the whole race. This is only false partway through
+// `settle_within`.
+pub spec fn Standings.is_whole(self) -> Bool {
+  @margin is none or every verdict in @verdicts { verdict is not none }
+}
+
+// Of those that were still racing, the leaders have won and the rest have lost.
+pub spec fn Standings.is_settled_for(self, leaders: [Size], before: Standings) -> Bool {
+  @verdicts.size == before.verdicts.size and every candidate, verdict in before.verdicts {
+    @verdicts[candidate] == (verdict else if leaders.has(candidate) { Verdict.won } else { :lost })
+  }
+}
+
+spec fn Standings.can_decide_within(self, margin: F64, candidate: Size) -> Bool {
+  candidate < @verdicts.size
+    and @verdicts[candidate] is none
+    and (@margin is none or identical(@margin, some(margin)))
+}
+
+// The only change is one more decision, which is within the margin.
+spec fn Standings.has_decided_within(
+  self,
+  before: Standings,
+  margin: F64,
+  candidate: Size,
+  verdict: Verdict,
+) -> Bool {
+  @places == before.places
+    and identical(@margin, some(margin))
+    and candidate < before.verdicts.size
+    and @verdicts == before.verdicts.with_item_at(candidate, some(verdict))
+    and is_start_of(before.decisions, @decisions)
+    and @decisions.size == before.decisions.size + 1
+    and @decisions[before.decisions.size].verdict == verdict
+}
+
+// Its rivals are just these, in this order.
+spec fn Decision.names(self, rivals: [Size]) -> Bool {
+  @evidence.size == rivals.size and every at, rival in rivals { @evidence[at].ahead == rival }
+}
+
+// If it's within the margin, it names just the rivals that it needed, and its bounds leave it no
+// more than the margin ahead of any of them. For a winner, those are none.
+pub spec fn Decision.keeps_to(self, margin: F64?) -> Bool {
+  not @is_within_margin
+    or (margin is some(most)
+      and @evidence.size == @rivals_needed
+      and (@verdict == :lost or @rivals_needed == 0)
+      and every item in @evidence { -item.lead.low <= most })
+}
+
+// Each loser within the margin names each winner within it as a rival.
+pub spec fn name_every_leader(decisions: [Decision]) -> Bool {
+  every loser in decisions {
+    every winner in decisions {
+      if loser.is_within_margin
+          and loser.verdict == :lost
+          and winner.is_within_margin
+          and winner.verdict == :won {
+        any item in loser.evidence { item.ahead == winner.candidate }
+      }
+    }
+  }
+}
+
 // It names as many rivals as it needed, which for a loser is at least one.
 pub spec fn Decision.is_supported(self, candidates: Int) -> Bool {
   is_evidence_for(@evidence, @candidate, @verdict, candidates)
+    and (@is_within_margin or are_clear(@evidence))
     and @evidence.size >= @rivals_needed
     and (@verdict == :won or @rivals_needed >= 1)
 }
@@ -331,7 +528,11 @@ pub spec fn winners_among(decisions: [Decision]) -> [Size] {
   decisions.filter(made => made.verdict == :won).map(made => made.candidate)
 }
 
-// Each item sets the candidate apart from a different rival, in the verdict's direction.
+spec fn are_clear(items: [Evidence]) -> Bool {
+  every item in items { item.lead.low > 0.0 }
+}
+
+// Each item compares the candidate with a different rival, in the verdict's direction.
 spec fn is_evidence_for(
   items: [Evidence],
   candidate: Int,
@@ -339,8 +540,7 @@ spec fn is_evidence_for(
   candidates: Int,
 ) -> Bool {
   (every item in items {
-    item.lead.low > 0.0
-      and item.ahead != item.behind
+    item.ahead != item.behind
       and item.rival(verdict) < candidates
       and candidate == if verdict == :won { item.ahead } else { item.behind }
   })
@@ -358,10 +558,18 @@ pub spec fn is_possible(truth: [Verdict], candidates: Int, places: Int) -> Bool 
   truth.size == candidates and truth.count(verdict => verdict == :won) == places
 }
 
-// None of the decisions' bounds puts a true loser ahead of a true winner.
+// None of the decisions' bounds puts a true loser ahead of a true winner. Those of a decision
+// within the margin aren't asked about.
 pub spec fn cite_only_truths(decisions: [Decision], truth: [Verdict]) -> Bool {
   every made in decisions {
-    every item in made.evidence { item.fits(truth) }
+    made.is_within_margin or every item in made.evidence { item.fits(truth) }
+  }
+}
+
+// Each decision that isn't within the margin has the true verdict.
+pub spec fn are_right(decisions: [Decision], truth: [Verdict]) -> Bool {
+  every made in decisions {
+    made.is_within_margin or truth.get(made.candidate) == made.verdict
   }
 }
 

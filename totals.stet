@@ -38,8 +38,16 @@ pub fn Totals.add_case(edit self, runners: [Size], scores: [F64]) {
 // The `count` runners with the best totals, in the candidates' order. The runners have to be in
 // that order too, and a tie favors the earlier one.
 pub fn Totals.best(self, runners: [Size], count: Size) -> List<Size> {
-  require count <= runners.size
+  proved require count <= runners.size
   proved require every runner in runners { runner < @candidates() }
+  proved require every j in 0..runners.size {
+    every i in 0..j { runners[i] < runners[j] }
+  }
+
+  claim result.size == count and every runner in result { runners.has(runner) }
+  claim every j in 0..result.size {
+    every i in 0..j { result[i] < result[j] }
+  }
 
   var ranked = copy runners
   ranked.sort_with((a, b) => @totals[a].exceeds(@totals[b]))

@@ -63,3 +63,21 @@ proof fn rivals_take_places(
     )
   }
 }
+
+// Leaving some candidates out of a list shortens it by just their number.
+proof fn the_rest_are_counted(all: [Size], left_out: [Size]) {
+  require is_ascending(all), is_ascending(left_out), every one in left_out { all.has(one) }
+
+  claim all.filter(one => not left_out.has(one)).size == all.size - left_out.size
+
+  decreases all.size
+
+  if all.last() is some(last) {
+    front = all[..all.size - 1]
+    rest = if left_out.last() == last { left_out[..left_out.size - 1] } else { left_out }
+    prove not rest.has(last)
+    the_rest_are_counted(front, rest)
+    count_same(front, one => not left_out.has(one), one => not rest.has(one))
+    prove all.count(one => not left_out.has(one)) == all.size - left_out.size
+  }
+}
