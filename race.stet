@@ -10,6 +10,8 @@
 
 pub module
 
+part proofs/race
+
 import ./leads
 import ./ledger
 import ./outcome

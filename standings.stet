@@ -573,6 +573,36 @@ pub spec fn are_right(decisions: [Decision], truth: [Verdict]) -> Bool {
   }
 }
 
+// Whether the true verdicts go to the candidates with the best true means. The means are whole
+// numbers of a unit that can be as fine as you like, and higher is better.
+pub spec fn is_by_merit(truth: [Verdict], means: [Int]) -> Bool {
+  truth.size == means.size and every a in 0..truth.size {
+    every b in 0..truth.size {
+      if truth[a] == :won and truth[b] == :lost { means[a] >= means[b] }
+    }
+  }
+}
+
+// Whether the true means bear out what the cited bounds say. `slack` is the margin in the means'
+// unit, and is 0 if no margin settled the race.
+pub spec fn cite_true_bounds(
+  decisions: [Decision],
+  margin: F64?,
+  means: [Int],
+  slack: Int,
+) -> Bool {
+  every made in decisions {
+    every item in made.evidence {
+      item.ahead < means.size
+        and item.behind < means.size
+        and (if item.lead.low > 0.0 { means[item.ahead] > means[item.behind] })
+        and if margin is some(most) and -item.lead.low <= most {
+          means[item.behind] - means[item.ahead] <= slack
+        }
+    }
+  }
+}
+
 spec fn Evidence.fits(self, truth: [Verdict]) -> Bool {
   not (truth.get(@ahead) == Verdict.lost and truth.get(@behind) == Verdict.won)
 }

@@ -81,3 +81,74 @@ proof fn the_rest_are_counted(all: [Size], left_out: [Size]) {
     prove all.count(one => not left_out.has(one)) == all.size - left_out.size
   }
 }
+
+// The margin's bounds only compare its own losers with its own winners. But if it drops a true
+// winner, then it accepts a true loser, and the other way round. That candidate links the rest.
+pub proof fn no_loser_is_far_ahead(
+  standings: Standings,
+  truth: [Verdict],
+  means: [Int],
+  slack: Int,
+  loser: Decision,
+  winner: Decision,
+) {
+  spec decisions = standings.decisions
+  spec verdicts = standings.verdicts
+
+  require standings.is_whole(), slack >= 0
+  require is_possible(truth, verdicts.size, standings.places), is_by_merit(truth, means)
+  require cite_true_bounds(decisions, standings.margin, means, slack)
+  require any made in decisions { identical(made, loser) }, loser.verdict == :lost
+  require any made in decisions { identical(made, winner) }, winner.verdict == :won
+
+  claim means[loser.candidate] - means[winner.candidate] <= slack
+
+  prove cite_only_truths(decisions, truth)
+  prove are_right(decisions, truth)
+  prove every dropped in decisions {
+    every accepted in decisions {
+      if dropped.is_within_margin
+          and dropped.verdict == :lost
+          and accepted.is_within_margin
+          and accepted.verdict == :won {
+        means[dropped.candidate] - means[accepted.candidate] <= slack
+      }
+    }
+  }
+
+  if standings.margin is not none {
+    mistakes_come_in_pairs(verdicts, truth)
+    prove tally(verdicts, :won) == standings.places
+    if truth[loser.candidate] == :won {
+      prove any i in 0..truth.size { verdicts[i] == Verdict.won and truth[i] == :lost }
+      prove any made in decisions { made.verdict == :won and truth[made.candidate] == :lost }
+    }
+
+    if truth[winner.candidate] == :lost {
+      prove any i in 0..truth.size { verdicts[i] == Verdict.lost and truth[i] == :won }
+      prove any made in decisions { made.verdict == :lost and truth[made.candidate] == :won }
+    }
+  }
+}
+
+// Once everyone has a verdict, wrong winners and wrong losers make up for each other.
+proof fn mistakes_come_in_pairs(verdicts: [Verdict?], truth: [Verdict]) {
+  spec surplus = tally(verdicts, :won) - truth.count(each => each == :won)
+  spec has_wrong_winner = any i in 0..truth.size {
+    verdicts[i] == Verdict.won and truth[i] == :lost
+  }
+
+  spec has_wrong_loser = any i in 0..truth.size { verdicts[i] == Verdict.lost and truth[i] == :won }
+
+  require verdicts.size == truth.size, every verdict in verdicts { verdict is not none }
+
+  claim tally(verdicts, :won) + tally(verdicts, :lost) == verdicts.size
+  claim if not has_wrong_winner { surplus <= -Int(has_wrong_loser) }
+  claim if not has_wrong_loser { surplus >= Int(has_wrong_winner) }
+
+  decreases truth.size
+
+  if truth.size > 0 {
+    mistakes_come_in_pairs(verdicts[..truth.size - 1], truth[..truth.size - 1])
+  }
+}
