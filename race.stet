@@ -115,7 +115,7 @@ pub type Race {
       not (old @ledger).was_asked(trial) or @ledger.was_asked(trial)
     }
   }
-  // What the caller declared stays as it was, unless they raise the budget.
+  // What the caller declared stays as it was, unless they raise the budget or change the margin.
   claim every pub method { @names == old @names and identical(@rules, old @rules) }
   claim every pub method except [raise_budget] { @ledger.budget == old @ledger.budget }
   claim every pub method except [set_margin] { identical(@margin, old @margin) }
@@ -210,6 +210,17 @@ pub fn Race.report(edit self, trial: Trial, score: F64) fails Refusal {
 
   if not @rules.allows(score) { fail :out_of_range(trial, score) }
   @ledger.record(trial, score)
+
+  // The bounds haven't taken in this score. Without this step, the proof needs the longer search.
+  prove every a in 0..@names.size {
+    every b in 0..@names.size {
+      identical(
+        @ledger.differences(a, b, @leads.cases(a, b), @leads.span),
+        (old @ledger).differences(a, b, @leads.cases(a, b), @leads.span),
+      )
+    }
+  }
+
   while @compare_next_case() {
     @settle()
     @try_margin()

@@ -92,9 +92,6 @@ pub fn Standings.survivors(self) -> List<Size> {
 
   var survivors = List<Size>()
   for candidate, verdict in @verdicts {
-    invariant survivors.size
-      == candidate - tally(@verdicts[..candidate], :won) - tally(@verdicts[..candidate], :lost)
-
     if verdict is none { survivors.push(candidate) }
   }
 
@@ -143,9 +140,7 @@ pub fn Standings.settle_within(edit self, margin: F64, leaders: [Size], leads: L
   if leaders.is_empty() or not @gap(leaders, leads) <= margin { return }
   losers = @survivors_besides(leaders)
   for at, loser in losers {
-    invariant @places == old @places and @verdicts.size == old @verdicts.size
     invariant is_start_of(old @decisions, @decisions)
-    invariant cite_from(old @decisions.size, @decisions, (a, b) => leads.get(a, b))
     invariant identical(@margin, if at == 0 { none } else { some(margin) })
     invariant every candidate, verdict in old @verdicts {
       @verdicts[candidate] == if losers[..at].has(candidate) { some(Verdict.lost) } else { verdict }
@@ -161,9 +156,6 @@ pub fn Standings.settle_within(edit self, margin: F64, leaders: [Size], leads: L
   }
 
   for at, leader in leaders {
-    invariant @places == old @places and @verdicts.size == old @verdicts.size
-    invariant is_start_of(old @decisions, @decisions)
-    invariant cite_from(old @decisions.size, @decisions, (a, b) => leads.get(a, b))
     invariant identical(@margin, if at == 0 and losers.is_empty() { none } else { some(margin) })
     invariant every candidate, verdict in old @verdicts {
       @verdicts[candidate]
@@ -271,11 +263,8 @@ fn Standings.survivors_besides(self, leaders: [Size]) -> List<Size> {
   claim is_ascending(result)
   claim result.size == @verdicts.size - @places - tally(@verdicts, :lost)
 
-  survivors = @survivors()
-  others = survivors.filter(candidate => not leaders.has(candidate))
-  proof the_rest_are_counted(survivors, leaders)
-  prove others.size == survivors.size - leaders.size
-  others
+  proof the_rest_are_counted(@survivors(), leaders)
+  @survivors().filter(candidate => not leaders.has(candidate))
 }
 
 fn Standings.sweep(edit self, verdict: Verdict, lead: pure fn(Size, Size) -> Lead) {

@@ -75,7 +75,6 @@ proof fn the_rest_are_counted(all: [Size], left_out: [Size]) {
   if all.last() is some(last) {
     front = all[..all.size - 1]
     rest = if left_out.last() == last { left_out[..left_out.size - 1] } else { left_out }
-    prove not rest.has(last)
     the_rest_are_counted(front, rest)
     count_same(front, one => not left_out.has(one), one => not rest.has(one))
     prove all.count(one => not left_out.has(one)) == all.size - left_out.size
@@ -118,14 +117,12 @@ pub proof fn no_loser_is_far_ahead(
 
   if standings.margin is not none {
     mistakes_come_in_pairs(verdicts, truth)
-    prove tally(verdicts, :won) == standings.places
     if truth[loser.candidate] == :won {
       prove any i in 0..truth.size { verdicts[i] == Verdict.won and truth[i] == :lost }
       prove any made in decisions { made.verdict == :won and truth[made.candidate] == :lost }
     }
 
     if truth[winner.candidate] == :lost {
-      prove any i in 0..truth.size { verdicts[i] == Verdict.lost and truth[i] == :won }
       prove any made in decisions { made.verdict == :lost and truth[made.candidate] == :won }
     }
   }
