@@ -37,8 +37,9 @@ demo/main.stet is a longer example, which picks the best two of six bin-packing 
 | `worst_score`, `best_score` | The range of the scores, and so which way is better | |
 | `budget` | The most `trials` to run, and how many `cases` there are if they can run out | |
 | `winners` | How many candidates to pick | 1 |
-| `confidence` | The least chance that every bound and decision of the race is right | 0.95 |
+| `confidence` | The least chance that every bound and decision of the race is right, or right to within the margin if it's marked so | 0.95 |
 | `cases_at_once` | How many cases may be under way. Raise it if you have more workers than survivors | 1 |
+| `margin` | How small a difference doesn't matter, in the scores' units. It has to be narrower than their range, and 0 means none | 0 |
 
 | Call | What it does |
 |-|-|
@@ -48,9 +49,10 @@ demo/main.stet is a longer example, which picks the best two of six bin-packing 
 | `report(trial, score)` | Takes a score. Scores may come back in any order |
 | `pending()` | Lists the trials whose scores are still needed, earliest case first |
 | `state()` | Returns `:running`, `:decided`, `:out_of_trials` or `:out_of_cases` |
-| `outcome()` | Lists the `winners`, the `losers` and the `unresolved`, at any time. Each winner and loser has its `evidence`, and each loser has its `earlier_winners` |
+| `outcome()` | Lists the `winners`, the `losers` and the `unresolved`, at any time. Each winner and loser has its `evidence`, and each loser has its `earlier_winners`. It also gives the `leaders` and their `gap`, or the `margin` that settled the race |
 | `lead(a, b)` | Gives the bounds on how much better a is than b, in the scores' units |
 | `raise_budget(budget)` | Lets an unresolved race go on. If you don't give `cases`, it keeps its limit on them. You can raise that limit, but not lift it |
+| `set_margin(margin)` | Replaces the margin, and tries it at once, even if the budget has run out or scores are pending. A bad one fails with `BadRules.margin` |
 
 For parallel workers, call `next_trial` whenever one is free, and `report` whenever one finishes, until `state()` isn't `:running`.
 
@@ -62,7 +64,7 @@ For parallel workers, call `next_trial` whenever one is free, and `report` whene
 ## How it decides
 Each ordered pair of candidates has a lower bound on the mean of its differences. It's a betting confidence sequence, which floor.stet derives, so it holds after every case at once, and gets tighter sooner if the differences are steady. The risk, which is 1 − `confidence`, is split evenly among these bounds.
 
-A candidate is dropped when it's clearly behind enough rivals to fill the winning places that are still open. It's accepted when it's clearly ahead of enough rivals to fill the losing places, or when those are full. The last winning place is only given once they're full, so that each loser has a rival to name. A tie for the last place stays unresolved.
+A candidate is dropped when it's clearly behind enough rivals to fill the winning places that are still open. It's accepted when it's clearly ahead of enough rivals to fill the losing places, or when those are full. The last winning place is only given once they're full, so that each loser has a rival to name. Without a margin, a tie for the last place stays unresolved.
 
 So a loser names the rivals for the places that were open, and the `earlier_winners` that had taken the others, in the order of their acceptance. In a race for two places, that's printed as:
 ```
@@ -71,23 +73,51 @@ lost: c
   a had already won a place
 ```
 
-With n candidates, a race holds about 140 n² bytes, plus its evidence, each loser's earlier winners, and about 9 bytes for each trial. Its own work came to 0.1 to 0.2 ms a trial with 1,000 candidates, and under 1 µs with two. `pending` looks at every case that's under way, so with a large `cases_at_once`, check `state` after each score instead.
+### Near ties
+The `leaders` are the survivors with the best means on the cases compared so far, one for each winning place that's open. Equal means favor the one that's earlier in your list. The `gap` is the most by which any other survivor could be better than any leader, by the present bounds. An undecided race's outcome has both, once the gap is narrower than the range:
+```
+Not decided: the budget ran out after 100 trials.
+unresolved: a
+unresolved: b
+  leads so far
+A margin of 0.0725 would settle it.
+```
+After each case, the decisions above come first. Then, if you have a margin and the gap is no more than it, the other survivors are dropped and the leaders are accepted. Those decisions have `is_within_margin` set. You can pick the margin after seeing the gap, at no cost in confidence, so `if race.outcome().gap is some(gap) { race.set_margin(gap) }` gives:
+```
+Decided after 100 trials, within a margin of 0.0725.
+won within the margin: b
+  every losing place was filled
+lost within the margin: a
+  a is at most 0.0725 better than b, from 50 cases
+```
+At your confidence, no loser's true mean is then better than any winner's by more than that margin, and the decisions that aren't marked are exactly right.
+
+### What it costs
+With n candidates, a race holds about 140 n² + 1,100 n bytes, plus its evidence, each loser's earlier winners, and about 9 bytes for each trial. Its own work came to 0.1 to 0.2 ms a trial with 1,000 candidates, and under 1 µs with two. `pending` looks at every case that's under way, so with a large `cases_at_once`, check `state` after each score instead. Do that in a wide race too, since `outcome` ranks the survivors and compares each leader with each of the rest. With 1,000 survivors, that took 0.7 ms for one place and 7 ms for 500.
 
 ## What's proved
-These hold for any number of candidates, any rules and any order of calls.
+These hold for any number of candidates, any rules and any order of calls. They rely on what Stet's own libraries claim, some of which is assumed.
 
 **Bounds**
 - Every bound that a race cites, or that `lead` gives, is just what the formula in floor.stet gives for the two candidates' reported scores, at an even share of the risk that you stated. That the formula holds at that risk is only tested.
 - No bound takes in a case until both of its candidates have completed it.
 
 **Decisions**
-- If none of the bounds that a race cites puts a true loser ahead of a true winner, then all its winners and losers are right.
-- Every loser names at least one rival, and each rival that it names has a lower bound above 0 on its lead. No decision is taken back or changed.
+- If none of the bounds that a race cites puts a true loser ahead of a true winner, then all its winners and losers are right, apart from those that are marked as within the margin.
+- Every loser names at least one rival. Unless it lost within the margin, each rival that it names has a lower bound above 0 on its lead. No decision is taken back or changed.
 - A loser's `earlier_winners` are just the winners that were decided before it, in that order. Their number and its `rivals_needed` add up to the number of winning places, and none of them is also named as its rival. A winner has none.
 - When a race makes decisions, it makes all those that the bounds allow by the rule above. That it does so after every case is only tested.
 - Each candidate is a winner, a loser or unresolved, and only one of those. A race is `:decided` only if none is unresolved and every winning place is filled.
 - A race is `:out_of_trials` only if its budget can't cover another case, and `:out_of_cases` only if the survivors have completed them all.
 - A printed report begins with "Decided" exactly if the race is `:decided`, and has a line for each piece of evidence and each earlier winner. What those lines say, and where they stand, are only tested.
+
+**The margin**
+- If the bounds that a race cites are true, no loser's true mean is better than any winner's by more than the margin that settled it, whether or not either is marked.
+- A race is only settled by the margin that it has at the time, and never by 0. The outcome gives that margin exactly if some decision is marked, and the race is then `:decided`.
+- A loser within the margin names each winner within the margin as a rival, and its bounds put it no more than the margin ahead of any rival. Such a winner needs no rival, and names none.
+- The leaders are survivors, one for each winning place that's open, and the gap is the largest upper bound on another survivor's lead over one of them, or 5e-324 if that's more. That the leaders have the best means is only tested.
+- `set_margin` takes a margin exactly if it's at least 0 and narrower than the range, and one that's refused changes nothing. No other call changes the margin, and no call changes a decided race's decisions or the margin that settled it.
+- If the outcome gives a gap, `set_margin` takes it. That or any larger margin that it takes decides the race for just those leaders, and a smaller one decides nobody.
 
 **Trials and scores**
 - `next_trial` gives no trial to a candidate that was dropped or accepted, and never gives the same one twice. It keeps to `cases_at_once`, and to the last limits on trials and on cases that you gave and the race accepted. It gives each survivor a case before it gives any of them the next, and gives nothing unless the race is `:running`.
@@ -98,7 +128,7 @@ These hold for any number of candidates, any rules and any order of calls.
 - `Race.new` refuses just the rules that make no sense, and repeated names.
 
 **Panics and endless loops**
-- `next_trial`, `pending`, `state`, `outcome`, `raise_budget` and a valid call of `lead` always end, and never panic.
+- `next_trial`, `pending`, `state`, `outcome`, `raise_budget`, `set_margin` and a valid call of `lead` always end, and never panic.
 - `Race.new` always ends. It and `report` can't panic, unless they look up the lead of a candidate that doesn't exist. That they don't is checked on every call.
 
 Running out of memory isn't covered. Nor is it proved that `report` and `run` end, or that `run` and printing never panic, and the other proofs about them are of the calls that return. Those about `run` were made only for a `measure` that fails with an `Int` or not at all. A copy of a `Race` is a race of its own, and will hand out the same trials again.
@@ -106,6 +136,7 @@ Running out of memory isn't covered. Nor is it proved that `report` and `run` en
 ## What's only tested
 - That the formula's bounds hold at the stated confidence. That rests on the argument in floor.stet, on its table of stakes and shares, and on floating-point arithmetic. The argument assumes independent draws, so it doesn't cover a shuffled list. Tests work out the exact error rate for streams and shuffled lists of two values, and for races of up to twelve candidates at risks down to one in a billion. They also count the mistakes in hundreds of simulated races, and recompute the bounds in another way.
 - That a decision is made on the very case that allows it and names every rival that counts, that a winner's `rivals_needed` is right, and that a race takes few trials.
+- That the leaders have the best means, with ties to the earlier candidate, that the margin is tried after each case's other decisions, and the order of the decisions that it makes. Races whose margins keep changing are compared with a plain model.
 - That `run` calls `measure` once for each trial that it picks and reports that score, and calls it again only if that call failed or its score was refused.
 - That the order in which scores come back doesn't change a decision. With more than one case at once, it can change how soon the budget runs out.
 - That a case isn't begun unless the budget covers it for every survivor.
