@@ -44,6 +44,14 @@ pub type Ledger {
   claim if @budget.cases is some(cases) {
     every row in @scores { row.size <= cases }
   }
+  // A new trial or score changes nothing about the cases that were already completed.
+  claim every pub method {
+    every a: Size, b: Size, cases: Size, span: F64 {
+      if (old self).has_completed(a, cases) and (old self).has_completed(b, cases) {
+        identical(@differences(a, b, cases, span), (old self).differences(a, b, cases, span))
+      }
+    }
+  }
 
 pub fn Ledger.new(candidates: Size, budget: Budget) -> Ledger {
   Ledger { budget, spent: 0, scores: List.filled(candidates, List<F64?>()) }

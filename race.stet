@@ -210,17 +210,6 @@ pub fn Race.report(edit self, trial: Trial, score: F64) fails Refusal {
 
   if not @rules.allows(score) { fail :out_of_range(trial, score) }
   @ledger.record(trial, score)
-
-  // The bounds haven't taken in this score. Without this step, the proof needs the longer search.
-  prove every a in 0..@names.size {
-    every b in 0..@names.size {
-      identical(
-        @ledger.differences(a, b, @leads.cases(a, b), @leads.span),
-        (old @ledger).differences(a, b, @leads.cases(a, b), @leads.span),
-      )
-    }
-  }
-
   while @compare_next_case() {
     @settle()
     @try_margin()
