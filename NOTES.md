@@ -1,10 +1,10 @@
 # Notes
 
 ## Open questions
-None.
+1. Is it right to refuse to withdraw a candidate that a loser still needs as a rival? Say that c lost to a alone, and b is unresolved. Without a, b would win, though nothing shows that it's better than c. That breaks rules 1 and 10, and bringing c back breaks rules 3 and 4. So the withdrawal is refused, by rule 13, and I have to race on or start again. Only the rivals that the loser names are counted, though with several places a chain of other bounds could sometimes show that it's still a loser.
 
 ## Rules that must always hold
-1. The chance that a race shows any wrong bound, or names any wrong winner or loser that isn't marked as within the margin, is within the risk that I stated, however often I look.
+1. The chance that a race shows any wrong bound, or names any wrong winner or loser that isn't marked as within the margin, is within the risk that I stated, however often I look. Winners and losers are judged among the candidates that I haven't withdrawn.
 2. Two candidates are compared only on cases that both have completed.
 3. Every elimination names the rivals and bounds that justified it, and no decision is taken back.
 4. An eliminated candidate gets no new trials.
@@ -15,6 +15,10 @@ None.
 9. For each loser, the earlier winners that it names and the number of rivals that it needed add up to exactly the number of winning places. Nobody is named as both, and the list never changes later.
 10. At my stated confidence, however often I look or change the margin, no loser's true mean is better than any winner's by more than the margin that settled the race.
 11. With no margin, leaders and gaps have no effect on any trial, bound or decision.
+12. A withdrawn candidate gets no new trials, never wins, and plays no part in any later decision, or in the leaders and the gap.
+13. Each loser names at least as many rivals as it needed, not counting those that I've withdrawn. A withdrawal that would leave it with fewer is refused.
+14. A withdrawal that's refused says why, and changes nothing.
+15. If I withdraw nobody, the rules for withdrawing have no effect on any trial, bound, decision or report.
 
 ## Other rules
 - The best candidates are those with the best mean score over the source that the cases are drawn from. The winners aren't ranked among themselves.
@@ -29,7 +33,11 @@ None.
 - `run` finishes pending trials earliest case first, and skips any that an earlier case makes needless. Those stay charged.
 - A loser names the winners that were accepted before it was dropped, in the order of their acceptance. One that's accepted after it isn't named, even on the same case. A report gives each a line after that loser's bounds.
 - A winner that's accepted early gets no new trials either.
-- A score that comes after its candidate was accepted or dropped is taken, and has no effect.
+- A score that comes after its candidate was accepted, dropped or withdrawn is checked as usual, taken, and has no effect.
+- A withdrawn candidate's trials stay charged, and are no longer pending.
+- After a withdrawal, the usual decisions and then the margin are tried on the cases compared so far. Only then are the cases that were waiting for that candidate compared, in order.
+- A decision that was made before a withdrawal keeps its lines, even those that name the withdrawn candidate.
+- If several losers need a candidate as a rival, the refusal to withdraw it names the one that was dropped first.
 - If there are as many places as candidates, they all win with no trials. More places than that, or none, is refused.
 - A range of scores that's narrower than about 2.2e-308 is refused, since its bounds would lose their precision.
 - Two candidates can't have the same name.
