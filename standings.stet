@@ -1,4 +1,5 @@
-// Who has won, who has lost and who is still racing, with the evidence for each decision.
+// Who has won, lost or been withdrawn, and who is still racing, with the evidence for each
+// decision.
 
 part proofs/standings
 
@@ -15,7 +16,8 @@ pub data Evidence { ahead: Size, behind: Size, lead: Lead }
 
 // A loser is clearly behind enough rivals to fill the winning places that were still open, not
 // counting rivals that had already won. A winner is clearly ahead of enough rivals to fill the
-// losing places that were still open, not counting rivals that had already lost.
+// losing places that were still open, not counting rivals that had already lost. Neither counts a
+// rival that had been withdrawn.
 //
 // If a margin settles the race, a loser's rivals are the leaders, and a winner needs none.
 pub data Decision {
@@ -32,15 +34,36 @@ pub data Decision {
   is_within_margin: Bool = false,
 }
 
+// Why a candidate wasn't withdrawn. Each case holds the number that was given.
+pub type BadWithdrawal =
+  | no_such_candidate(Int)
+  | already_won(Size)
+  | already_lost(Size)
+  | already_withdrawn(Size)
+
+pub BadWithdrawal is Shown {
+  fn text(self) -> Text {
+    match self {
+      :no_such_candidate(number) => "there's no candidate {number}"
+      :already_won(candidate) => "candidate {candidate} has already won"
+      :already_lost(candidate) => "candidate {candidate} has already lost"
+      :already_withdrawn(candidate) => "candidate {candidate} has already been withdrawn"
+    }
+  }
+}
+
 pub type Standings {
   // How many candidates are to win.
   pub readonly places: Size,
-  // A candidate that's still racing has none.
+  // The kind of place that each candidate has taken, or none if it's still racing. One that's
+  // withdrawn takes a losing place with no decision, which leaves the others one fewer.
   pub readonly verdicts: List<Verdict?>,
   // Oldest first.
   pub readonly decisions: List<Decision>,
   // The margin that settled the race, if one did.
   pub readonly margin: F64? = none,
+  // In the order of their withdrawal.
+  pub readonly withdrawn: List<Size> = [],
 }
   claim 1 <= @places <= @verdicts.size
   claim tally(@verdicts, :won) <= @places and tally(@verdicts, :lost) <= @verdicts.size - @places
@@ -96,6 +119,17 @@ pub fn Standings.survivors(self) -> List<Size> {
   }
 
   survivors
+}
+
+// Takes a survivor out of the race. The standings then have to be settled again.
+pub fn Standings.withdraw(edit self, number: Int) fails BadWithdrawal {
+  if not 0 <= number < @verdicts.size { fail :no_such_candidate(number) }
+  candidate = Size(number)
+  if @withdrawn.has(candidate) { fail :already_withdrawn(candidate) }
+  if @verdicts[candidate] == Verdict.won { fail :already_won(candidate) }
+  if @verdicts[candidate] == Verdict.lost { fail :already_lost(candidate) }
+  @verdicts[candidate] = :lost
+  @withdrawn.push(candidate)
 }
 
 // Makes every decision that the bounds allow. lead(a, b) is a's lead over b.
@@ -358,7 +392,7 @@ fn Standings.evidence_for(
     if rival == candidate or @verdicts[rival] == opposite(verdict) { continue }
     (ahead, behind) = if verdict == :won { (candidate, rival) } else { (rival, candidate) }
     evidence = Evidence { ahead, behind, lead: lead(ahead, behind) }
-    if evidence.lead.is_clear() { found.push(evidence) }
+    if evidence.lead.is_clear() and not @withdrawn.has(rival) { found.push(evidence) }
   }
 
   found

@@ -129,3 +129,38 @@ test "a candidate is dropped as soon as a new winner leaves too few places for i
 test "a winner is named by a loser that it made due, though the same bounds decided both" {
   expect settled(4, 2, [(0, 1), (0, 2), (1, 3)]).decisions[1].earlier_winners == [0]
 }
+
+test "a withdrawal leaves one losing place fewer, and the same winning places" {
+  var standings = settled(4, 2, [(0, 1)])
+  standings.withdraw(3)
+  expect standings.open_places(:won) == 2 and standings.open_places(:lost) == 1
+  expect standings.survivors() == [0, 1, 2] and standings.decisions.is_empty()
+
+  standings.learn([(0, 1)])
+  expect standings.survivors() == [1, 2] and standings.winners() == [0]
+}
+
+test "a withdrawn candidate isn't a rival, whether it's ahead or behind" {
+  (places, pair) = each((Size(1), (Size(3), Size(0))), (Size(2), (Size(0), Size(3))))
+  var standings = settled(4, places, [])
+  standings.withdraw(3)
+  standings.learn([pair])
+  expect standings.decisions.is_empty()
+}
+
+test "only a survivor can be withdrawn, and a refusal says why" {
+  var standings = settled(5, 2, [(0, 1), (0, 2), (0, 3), (2, 1)])
+  standings.withdraw(4)
+  before = standings
+  (number, reason, text) = each(
+    (-1, BadWithdrawal.no_such_candidate(-1), "there's no candidate -1"),
+    (5, BadWithdrawal.no_such_candidate(5), "there's no candidate 5"),
+    (0, BadWithdrawal.already_won(0), "candidate 0 has already won"),
+    (1, BadWithdrawal.already_lost(1), "candidate 1 has already lost"),
+    (4, BadWithdrawal.already_withdrawn(4), "candidate 4 has already been withdrawn"),
+  )
+
+  var refusal: BadWithdrawal? = none
+  standings.withdraw(number) catch e { refusal = e }
+  expect refusal == reason and "{reason}" == text and standings == before
+}
