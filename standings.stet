@@ -34,12 +34,15 @@ pub data Decision {
   is_within_margin: Bool = false,
 }
 
-// Why a candidate wasn't withdrawn. Each case holds the number that was given.
+// Why a candidate wasn't withdrawn. Each case begins with the number that was given.
 pub type BadWithdrawal =
   | no_such_candidate(Int)
   | already_won(Size)
   | already_lost(Size)
   | already_withdrawn(Size)
+  // The second number is a loser that would be left with too few rivals, and so might be one of the
+  // best after all.
+  | needed_as_rival(Size, Size)
 
 pub BadWithdrawal is Shown {
   fn text(self) -> Text {
@@ -48,6 +51,9 @@ pub BadWithdrawal is Shown {
       :already_won(candidate) => "candidate {candidate} has already won"
       :already_lost(candidate) => "candidate {candidate} has already lost"
       :already_withdrawn(candidate) => "candidate {candidate} has already been withdrawn"
+      :needed_as_rival(candidate, loser) => {
+        "candidate {loser} lost to candidate {candidate}, and might deserve a place without it"
+      }
     }
   }
 }
@@ -128,8 +134,21 @@ pub fn Standings.withdraw(edit self, number: Int) fails BadWithdrawal {
   if @withdrawn.has(candidate) { fail :already_withdrawn(candidate) }
   if @verdicts[candidate] == Verdict.won { fail :already_won(candidate) }
   if @verdicts[candidate] == Verdict.lost { fail :already_lost(candidate) }
+
+  // A loser can't be brought back, so it has to stay a loser among the candidates that are left.
+  gone = @withdrawn + [candidate]
+  for made in @decisions {
+    if not made.stands_without(gone) { fail :needed_as_rival(candidate, made.candidate) }
+  }
+
   @verdicts[candidate] = :lost
   @withdrawn.push(candidate)
+}
+
+// Whether it still names enough rivals if these candidates are gone. A winner always does, since
+// it's the one that's ahead, and each rival that goes takes a losing place with it.
+fn Decision.stands_without(self, gone: [Size]) -> Bool {
+  @evidence.count(item => not gone.has(item.ahead)) >= @rivals_needed
 }
 
 // Makes every decision that the bounds allow. lead(a, b) is a's lead over b.

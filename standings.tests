@@ -148,7 +148,7 @@ test "a withdrawn candidate isn't a rival, whether it's ahead or behind" {
   expect standings.decisions.is_empty()
 }
 
-test "only a survivor can be withdrawn, and a refusal says why" {
+test "a withdrawal that's refused says why, and changes nothing" {
   var standings = settled(5, 2, [(0, 1), (0, 2), (0, 3), (2, 1)])
   standings.withdraw(4)
   before = standings
@@ -158,9 +158,54 @@ test "only a survivor can be withdrawn, and a refusal says why" {
     (0, BadWithdrawal.already_won(0), "candidate 0 has already won"),
     (1, BadWithdrawal.already_lost(1), "candidate 1 has already lost"),
     (4, BadWithdrawal.already_withdrawn(4), "candidate 4 has already been withdrawn"),
+    (
+      2,
+      BadWithdrawal.needed_as_rival(2, 1),
+      "candidate 1 lost to candidate 2, and might deserve a place without it",
+    ),
   )
 
   var refusal: BadWithdrawal? = none
   standings.withdraw(number) catch e { refusal = e }
   expect refusal == reason and "{reason}" == text and standings == before
+}
+
+// The true order is 0, 1, 2, 3, 4. Any of its ten facts may be known before two withdrawals.
+test "true bounds never lead to a wrong decision among those that aren't withdrawn" {
+  places = Size(each(1..=3))
+  everyone = List.filled_by(5, n => Size(n))
+  facts = everyone.flat_map(a => everyone[a + 1..].map(b => (a, b)))
+  first = each(0..5)
+  for known in 0..1024 {
+    var clear = List<(Size, Size)>()
+    for bit, fact in facts {
+      if ((known >> bit) & 1) == 1 { clear.push(fact) }
+    }
+
+    var standings = settled(5, places, clear)
+    for number in [first, (first + 1 + known % 4) % 5] {
+      standings.withdraw(number) catch _ { continue }
+      standings.learn(clear)
+    }
+
+    standings.learn(facts)
+    rest = everyone.filter(candidate => not standings.withdrawn.has(candidate))
+    expect standings.winners().sorted() == rest[..places]
+  }
+}
+
+test "a loser's rivals can be withdrawn while it has some to spare" {
+  var standings = settled(5, 1, [(0, 4), (1, 4), (2, 4)])
+  standings.withdraw(2)
+  standings.withdraw(0)
+  expect standings.withdraw(1) fails :needed_as_rival(1, 4)
+  expect standings.withdraw(3) succeeds
+}
+
+test "the rivals that a winner was ahead of can all be withdrawn" {
+  var standings = settled(4, 2, [(0, 1), (0, 2)])
+  standings.withdraw(1)
+  standings.withdraw(2)
+  standings.learn([])
+  expect standings.winners() == [0, 3]
 }
