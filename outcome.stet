@@ -6,13 +6,15 @@ import ./standings { Decision, Evidence }
 // Only :decided means that all of the winners are known.
 pub type State = running | decided | out_of_trials | out_of_cases
 
-// Each candidate is in exactly one of winners, losers and unresolved. Those in the first two are
-// there at the stated confidence, whatever the state is, though some may only be within the margin.
+// Each candidate is in exactly one of winners, losers, withdrawn and unresolved. Those in the first
+// two are there at the stated confidence, whatever the state is, though some may only be within the
+// margin.
 pub data Outcome {
   state: State,
   names: List<Text>,
   winners: List<Decision>,  // These are in the order that they were decided, which isn't a ranking.
   losers: List<Decision>,
+  withdrawn: List<Size> = [],  // In the order of their withdrawal.
   unresolved: List<Size>,
   trials: Size,  // How many were handed out.
   // The margin that settled the race, if one did.
@@ -69,7 +71,7 @@ fn Outcome.lines(self) -> List<Text> {
     for winner in decision.earlier_winners { lines.push("  {describe_win(winner, @names)}") }
   }
 
-  lines + @unresolved_lines()
+  lines + @withdrawn.map(candidate => describe_withdrawal(candidate, @names)) + @unresolved_lines()
 }
 
 fn Outcome.unresolved_lines(self) -> List<Text> {
@@ -112,6 +114,10 @@ fn describe(evidence: Evidence, names: [Text]) -> Text {
 
 fn describe_win(winner: Size, names: [Text]) -> Text {
   "{printed(names[winner])} had already won a place"
+}
+
+fn describe_withdrawal(candidate: Size, names: [Text]) -> Text {
+  "withdrawn: {printed(names[candidate])}"
 }
 
 // If rounding up would suggest a margin that's refused as too wide, the gap is given in full.

@@ -20,6 +20,7 @@ import ./standings
 import ./totals
 
 pub type BadRules = rules.BadRules
+pub type BadWithdrawal = standings.BadWithdrawal
 pub type Budget = ledger.Budget
 pub type BudgetLowered = ledger.BudgetLowered
 pub type Decision = standings.Decision
@@ -194,7 +195,7 @@ pub fn Race.next_trial(edit self) -> Trial? {
 }
 
 // Takes the score of a trial that was handed out. Scores may come in any order. One that comes
-// after its candidate was accepted or dropped is taken, but has no effect.
+// after its candidate was accepted, dropped or withdrawn is taken, but has no effect.
 pub fn Race.report(edit self, trial: Trial, score: F64) fails Refusal {
   spec worst = (old @rules).worst_score
   spec best = (old @rules).best_score
@@ -210,10 +211,7 @@ pub fn Race.report(edit self, trial: Trial, score: F64) fails Refusal {
 
   if not @rules.allows(score) { fail :out_of_range(trial, score) }
   @ledger.record(trial, score)
-  while @compare_next_case() {
-    @settle()
-    @try_margin()
-  }
+  @catch_up()
 }
 
 // The trials that were handed out and whose scores the race still needs, earliest case first. A
@@ -297,8 +295,17 @@ pub fn Race.set_margin(edit self, margin: F64) fails BadRules {
   @try_margin()
 }
 
+// Takes an unresolved candidate out of the race, which goes on for the best of the others. Its
+// trials stay charged. It's refused if a loser would be left with fewer rivals than it needed.
+pub fn Race.withdraw(edit self, candidate: Int) fails BadWithdrawal {
+  @standings.withdraw(candidate)
+  @settle()
+  @try_margin()
+  @catch_up()
+}
+
 // The present bounds on how much better a candidate is than a rival. They stop changing once either
-// is accepted or dropped.
+// is accepted, dropped or withdrawn.
 pub fn Race.lead(self, candidate: Size, rival: Size) -> Lead {
   require candidate < @names.size, rival < @names.size, candidate != rival
 
@@ -417,6 +424,7 @@ pub fn Race.outcome(self) -> Outcome {
     names: @names,
     winners: @standings.decisions.filter(decision => decision.verdict == :won),
     losers: @standings.decisions.filter(decision => decision.verdict == :lost),
+    withdrawn: @standings.withdrawn,
     unresolved: @standings.survivors(),
     trials: @ledger.spent,
     margin: @standings.margin,
@@ -463,6 +471,14 @@ fn Race.first_pending(self) -> Trial? {
   claim (result is none) == @pending().is_empty()
 
   @ledger.first_awaited(@standings.survivors(), @compared)
+}
+
+// Compares each case that all the survivors have completed, and makes the decisions that it allows.
+fn Race.catch_up(edit self) {
+  while @compare_next_case() {
+    @settle()
+    @try_margin()
+  }
 }
 
 // Returns false if some survivor has yet to complete the next case, or none is left.
