@@ -209,3 +209,39 @@ test "the rivals that a winner was ahead of can all be withdrawn" {
   standings.learn([])
   expect standings.winners() == [0, 3]
 }
+
+// A candidate's number in a list that leaves out `gone`.
+fn renumbered(candidate: Size, gone: Size) -> Size {
+  if candidate > gone { candidate - 1 } else { candidate }
+}
+
+test "after a withdrawal, the decisions are those of a race that never had the candidate" (
+  pairs: List<(Seat, Seat)>,
+  seat: Seat,
+) {
+  places = Size(each(1..=6))
+  gone = Size(seat)
+  clear = pairs.map(((a, b)) => (Size(a), Size(b)))
+  var standings = settled(7, places, [])
+  standings.withdraw(gone)
+  standings.learn(clear)
+
+  others = clear.filter(((a, b)) => a != gone and b != gone)
+  expect standings.decisions.map(made => Decision {
+    ..made,
+    candidate: renumbered(made.candidate, gone),
+    evidence: made.evidence.map(item => {
+      Evidence {
+        ..item,
+        ahead: renumbered(item.ahead, gone),
+        behind: renumbered(item.behind, gone),
+      }
+    }),
+    earlier_winners: made.earlier_winners.map(winner => renumbered(winner, gone)),
+  })
+    == settled(
+      6,
+      places,
+      others.map(((a, b)) => (renumbered(a, gone), renumbered(b, gone))),
+    ).decisions
+}

@@ -17,6 +17,16 @@ fn hold(candidates: Size, winners: Size, step: F64, margin: F64 = 0.0) -> Outcom
   race.outcome()
 }
 
+// Half of the candidates tie, and the rest lose to all of those. Then the tied ones are withdrawn,
+// until the last is left to win.
+fn withdraw_from_tie(candidates: Size) -> Outcome {
+  rules = Rules { worst_score: 0.0, best_score: 1.0, budget: Budget { trials: 30 * candidates } }
+  var race = Race.new(List.filled_by(candidates, n => "c{n}"), rules)
+  race.run(trial => F64(trial.candidate % 2))
+  for candidate in 1..candidates - 1 by 2 { race.withdraw(candidate) }
+  race.outcome()
+}
+
 fn main() {
   wide = hold(200, 10, 0.004)
   if wide.state != :decided or wide.winners.any(winner => winner.candidate < 190) {
@@ -41,5 +51,10 @@ fn main() {
   long_tie = hold(2, 1, 0.0, margin: 0.0002)
   if long_tie.margin != 0.0002 or long_tie.trials < 100_000 {
     panic("the long tie wasn't settled within its margin")
+  }
+
+  emptied = withdraw_from_tie(400)
+  if emptied.winners.map(winner => winner.candidate) != [399] or emptied.withdrawn.size != 199 {
+    panic("the last of the tie didn't win")
   }
 }

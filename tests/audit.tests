@@ -163,6 +163,54 @@ test "workers that finish in any order see every rule kept" (setup: Setup) {
   expect alone.outcome().losers[..result.losers.size] == result.losers
 }
 
+test "workers see every rule kept while candidates are withdrawn" (setup: Setup) {
+  rules = setup.rules()
+  var race = setup.start(), rng = random.new(setup.seed), gone = List<Size>()
+  var asked = Set<Trial>(), running = List<Trial>(), scored = Map<Trial, F64>()
+  loop {
+    while running.size < setup.workers and race.next_trial() is some(trial) {
+      expect not asked.has(trial) and not gone.has(trial.candidate)
+      asked.add(trial)
+      running.push(trial)
+    }
+
+    before = race.outcome()
+    needed = running.filter(trial => before.unresolved.has(trial.candidate))
+    expect Set.of(race.pending()) == Set.of(needed)
+    expect before.withdrawn == gone and before.trials == asked.size
+    if running.is_empty() { break }
+
+    if rng.chance(0.02) {
+      candidate = Size(rng.below(setup.candidates))
+      race.withdraw(candidate) catch _ {
+        expect race.outcome() == before
+        continue
+      }
+
+      gone.push(candidate)
+    } else {
+      trial = running.swap_remove(rng.below(running.size))
+      scored[trial] = setup.score(trial)
+      race.report(trial, setup.score(trial))
+    }
+
+    after = race.outcome()
+    audit_change(setup, scored, before, after)
+    for decision in after.winners[before.winners.size..] + after.losers[before.losers.size..] {
+      expect not decision.evidence.any(item => gone.has(item.ahead) or gone.has(item.behind))
+    }
+  }
+
+  result = race.outcome()
+  everyone = candidates(result.winners + result.losers) + gone + result.unresolved
+  expect everyone.sorted() == List.filled_by(setup.candidates, n => Size(n))
+  expect result.state != :running and result.trials <= rules.budget.trials
+  expect (result.state == :decided) == (result.winners.size == rules.winners)
+  if result.state == :out_of_trials {
+    expect result.trials + result.unresolved.size > rules.budget.trials
+  }
+}
+
 data Lost {}
 
 // `run` is the only caller of a costly `measure`, so this counts the calls that it makes.

@@ -59,6 +59,33 @@ test "few races could be settled for the wrong leaders by a margin that's picked
   expect mistakes <= 10 and settled > 1000
 }
 
+// After every trial, this caller sees what would come of withdrawing the best candidate. b swings
+// between 0 and 1, so c is often dropped first, though it's the better of the two.
+test "few races could be won by the wrong candidate through a withdrawal" {
+  means = [0.75, 0.5, 0.55]
+  var rng = random.new(4), mistakes = 0, withdrawals = 0, refusals = 0
+  for _ in 0..50 {
+    var race = Race.new(names, Rules { ..usual, confidence: 0.8 }), is_wrong = false
+    while race.next_trial() is some(trial) {
+      mean = means[trial.candidate]
+      race.report(trial, if trial.candidate == 1 { coin(edit rng, mean) } else { mean })
+      var without = copy race
+      without.withdraw(0) catch e {
+        if e is :needed_as_rival(_, _) { refusals += 1 }
+        continue
+      }
+
+      withdrawals += 1
+      if without.outcome().gap is some(gap) { without.set_margin(gap) }
+      if is_beyond_margin(without.outcome(), means) { is_wrong = true }
+    }
+
+    if is_wrong { mistakes += 1 }
+  }
+
+  expect mistakes <= 10 and withdrawals > 1000 and refusals > 100
+}
+
 // a scores 1 on 19 cases in 20, so it nearly always looks best at first. But its mean is the
 // lowest.
 test "a candidate that's usually ahead but sometimes fails badly seldom wins" {

@@ -1,4 +1,5 @@
-// Compares a race whose margin keeps changing with a slow, plain model of the rules for a margin.
+// Compares a race whose margin keeps changing, and whose candidates may be withdrawn, with a slow,
+// plain model of the rules for both.
 import race { Budget, Decision, Evidence, Race, Rules, Trial }
 import random
 
@@ -59,6 +60,22 @@ fn Model.try_margin(edit self) {
   }
 }
 
+// Its race with no margin has no case waiting, so that makes just the usual decisions.
+fn Model.withdraw(edit self, candidate: Size) -> Bool {
+  outcome = @plain.outcome()
+  gone = outcome.withdrawn + [candidate]
+  if @settled_by is not none or not outcome.unresolved.has(candidate) { return false }
+  for loser in outcome.losers {
+    rivals = loser.evidence.map(evidence => evidence.ahead).filter(rival => not gone.has(rival))
+    if rivals.size < loser.rivals_needed { return false }
+  }
+
+  @plain.withdraw(candidate)
+  expect @plain.outcome().withdrawn == gone
+  @try_margin()
+  true
+}
+
 fn Model.catch_up(edit self, scored: Set<Trial>) {
   while @settled_by is none {
     trials = @plain.outcome().unresolved.map(candidate => Trial { candidate, case: @compared })
@@ -77,7 +94,7 @@ fn Model.expect_to_match(self, race: Race) {
   outcome = race.outcome()
   exact = @plain.outcome()
   (leaders, others) = @sides()
-  expect outcome.margin == @settled_by
+  expect outcome.margin == @settled_by and outcome.withdrawn == exact.withdrawn
   if @settled_by is none {
     expect outcome.winners == exact.winners and outcome.losers == exact.losers
     expect outcome.gap == if @gap() == F64(width) { none } else { @gap() }
@@ -103,7 +120,10 @@ fn Model.expect_to_match(self, race: Race) {
     })
 }
 
-test "a race does as the model does, whenever its scores and margins come" (setup: Setup) {
+test "a race does as the model does, whenever its scores, margins and withdrawals come" (
+  setup: Setup,
+) {
+  withdrawal_chance = each(0.0, 0.03)
   margin = F64(setup.margin_tenths) / 10.0
   var race = setup.start(margin, setup.cases_at_once)
   var model = Model { setup, plain: setup.start(0.0, 1), margin }
@@ -125,6 +145,18 @@ test "a race does as the model does, whenever its scores and margins come" (setu
       model.margin = [0.0, rng.float() * 3.0, race.outcome().gap else 0.0][rng.below(3)]
       race.set_margin(model.margin)
       model.try_margin()
+      model.expect_to_match(race)
+    }
+
+    if rng.chance(withdrawal_chance) {
+      candidate = Size(rng.below(setup.candidates + 1))
+      if model.withdraw(candidate) {
+        race.withdraw(candidate)
+      } else {
+        expect race.withdraw(candidate) fails _
+      }
+
+      model.catch_up(scored)
       model.expect_to_match(race)
     }
   }

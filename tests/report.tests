@@ -44,6 +44,11 @@ fn expect_whole_report(outcome: Outcome) {
     }
   }
 
+  for candidate in outcome.withdrawn {
+    expect lines[at] == "withdrawn: {outcome.names[candidate]}"
+    at += 1
+  }
+
   for candidate in outcome.unresolved {
     expect lines[at] == "unresolved: {outcome.names[candidate]}"
     at += 1
@@ -68,6 +73,10 @@ test "a report has every candidate, rival and bound, however the race stands" {
   budget = each(Budget { trials: 1100 }, Budget { trials: 9999, cases: 40 })
   names = List.filled_by(36, n => "c{n}")
   var race = Race.new(names, Rules { worst_score: 0.0, best_score: 1.0, winners, budget })
+  if each(false, true) {
+    for candidate in [30, 3] { race.withdraw(candidate) }
+  }
+
   while race.next_trial() is some(trial) {
     if trial.candidate == 1 { expect_whole_report(race.outcome()) }
     race.report(trial, F64(trial.candidate % 3) / 2.0)

@@ -110,6 +110,18 @@ test "the margin is tried at once, whether the budget or the cases have run out"
     """
 }
 
+test "the margin is tried before the cases that were waiting are compared" {
+  var race = Race.new(names[..3], Rules { ..usual, margin: 0.1, cases_at_once: 5 })
+  while race.next_trial() is some(trial) {
+    if trial.candidate != 1 or trial.case < 40 {
+      race.report(trial, [0.5, 0.5, 0.45][trial.candidate])
+    }
+  }
+
+  race.withdraw(1)
+  expect race.outcome().margin == 0.1 and race.lead(0, 2).cases == 40
+}
+
 test "a withdrawn candidate has no part in the leaders or the gap" {
   var race = steady_race(with_trials(150), [0.5, 0.52, 0.55])
   expect race.state() == :out_of_trials and race.outcome().leaders == [2]
