@@ -51,6 +51,8 @@ fn Outcome.lines(self) -> List<Text> {
     every winner in decision.earlier_winners { result.has("  {describe_win(winner, @names)}") }
   }
 
+  claim every candidate in @withdrawn { result.has(describe_withdrawal(candidate, @names)) }
+
   within = if @margin is some(margin) { ", within a margin of {rounded(margin, :up)}" } else { "" }
   var lines: List<Text> = [
     "{headline(@state)} after {@trials.with_noun("trial", "trials")}{within}.",

@@ -99,6 +99,18 @@ pub type Race {
   claim every pub method {
     if (old self).is_up_to_date() { @is_up_to_date() }
   }
+  claim every pub method {
+    if (old @standings).has_losing_place() { @standings.has_losing_place() }
+  }
+  // Only `withdraw` changes who is withdrawn, and no new decision cites a bound on one of them.
+  claim every pub method except [withdraw] { @standings.withdrawn == old @standings.withdrawn }
+  claim every pub method {
+    standings.name_none_of(
+      @standings.withdrawn,
+      old @standings.decisions.size,
+      @standings.decisions,
+    )
+  }
   // No score is changed.
   claim every pub method {
     every trial: Trial {
@@ -146,6 +158,8 @@ pub fn Race.new(names: [Text], rules: Rules) -> Race fails BadRules {
       and result.ledger.spent == 0
       and identical(result.margin, rules.margin)
       and result.standings.margin is none
+      and result.standings.withdrawn.is_empty()
+      and result.standings.has_losing_place()
       and result.is_up_to_date()
   }
 
@@ -172,6 +186,7 @@ pub fn Race.next_trial(edit self) -> Trial? {
   claim terminates
   claim if result is some(trial) {
     (every made in @standings.decisions { made.candidate != trial.candidate })
+      and not @standings.withdrawn.has(trial.candidate)
       and not (old @ledger).was_asked(trial)
       and @ledger.was_asked(trial)
       and @ledger.spent == old @ledger.spent + 1
@@ -202,6 +217,7 @@ pub fn Race.report(edit self, trial: Trial, score: F64) fails Refusal {
   spec is_in_range = worst <= score <= best or best <= score <= worst
 
   claim never panics except [Race.settle]
+  claim terminates
   claim succeeds
     == (is_in_range and (old @ledger).was_asked(trial) and not (old @ledger).is_scored(trial))
   claim if succeeds { @ledger.is_scored(trial) } else { identical(self, old self) }
@@ -222,6 +238,7 @@ pub fn Race.pending(self) -> List<Trial> {
   claim every trial in result {
     @ledger.was_asked(trial)
       and not @ledger.is_scored(trial)
+      and not @standings.withdrawn.has(trial.candidate)
       and every made in @standings.decisions { made.candidate != trial.candidate }
   }
 
@@ -298,6 +315,22 @@ pub fn Race.set_margin(edit self, margin: F64) fails BadRules {
 // Takes an unresolved candidate out of the race, which goes on for the best of the others. Its
 // trials stay charged. It's refused if a loser would be left with fewer rivals than it needed.
 pub fn Race.withdraw(edit self, candidate: Int) fails BadWithdrawal {
+  claim never panics except [Race.settle]
+  claim terminates
+  claim if (old @standings).has_losing_place() {
+    succeeds == (old @standings).can_withdraw(candidate)
+  }
+
+  claim if succeeds {
+    Size.of(candidate) is some(number)
+      and @standings.withdrawn == old @standings.withdrawn + [number]
+      and @is_up_to_date()
+  } else {
+    identical(self, old self)
+  }
+
+  claim identical(@ledger, old @ledger)
+
   @standings.withdraw(candidate)
   @settle()
   @try_margin()
@@ -347,6 +380,7 @@ pub fn Race.outcome(self) -> Outcome {
   claim every candidate in 0..@names.size {
     result.winners.count(made => made.candidate == candidate)
         + result.losers.count(made => made.candidate == candidate)
+        + result.withdrawn.count(other => other == candidate)
         + result.unresolved.count(other => other == candidate)
       == 1
   }
@@ -354,6 +388,7 @@ pub fn Race.outcome(self) -> Outcome {
   claim every made in result.winners { made.verdict == :won and made.is_supported(@names.size) }
   claim every made in result.losers { made.verdict == :lost and made.is_supported(@names.size) }
   claim every made in result.losers { made.accounts_for(@rules.winners) }
+  claim every made in result.losers { made.has_rivals_besides(result.withdrawn) }
   claim every made in result.losers {
     made.earlier_winners.size <= result.winners.size
       and every at, winner in made.earlier_winners { winner == result.winners[at].candidate }
@@ -373,24 +408,29 @@ pub fn Race.outcome(self) -> Outcome {
 
   // Printing it can't panic for want of a name.
   claim every made in result.winners + result.losers { made.candidate < @names.size }
-  claim every candidate in result.unresolved { candidate < @names.size }
+  claim every candidate in result.withdrawn + result.unresolved { candidate < @names.size }
   claim every made in result.losers {
     every winner in made.earlier_winners { winner < @names.size }
   }
 
-  claim result.names == @names and result.state == @state()
+  claim result.names == @names
+    and result.state == @state()
+    and result.withdrawn == @standings.withdrawn
   claim identical(result.winners, @standings.decisions.filter(made => made.verdict == :won))
   claim identical(result.losers, @standings.decisions.filter(made => made.verdict == :lost))
 
-  // Take any true verdicts. If no cited bound contradicts them, then neither does a decision that
-  // isn't marked as within the margin.
+  // Take any true verdicts for those that weren't withdrawn. If no cited bound contradicts them,
+  // then neither does a decision that isn't marked as within the margin.
   claim every truth: [Verdict] {
     if standings.is_possible(truth, @names.size, @rules.winners)
-        and standings.cite_only_truths(result.winners, truth)
-        and standings.cite_only_truths(result.losers, truth) {
+        and standings.leaves_out(truth, result.withdrawn)
+        and standings.cite_only_truths(result.winners, truth, result.withdrawn)
+        and standings.cite_only_truths(result.losers, truth, result.withdrawn) {
       (every made in result.winners { made.is_within_margin or truth[made.candidate] == :won })
         and every made in result.losers { made.is_within_margin or truth[made.candidate] == :lost }
     }
+  } by {
+    standings.true_bounds_make_right_decisions(@standings, truth)
   }
 
   claim identical(result.margin, @standings.margin)
@@ -475,7 +515,16 @@ fn Race.first_pending(self) -> Trial? {
 
 // Compares each case that all the survivors have completed, and makes the decisions that it allows.
 fn Race.catch_up(edit self) {
+  claim never panics except [Race.settle]
+  claim terminates
+  claim @is_up_to_date() and @has_only_advanced(old self)
+  claim if (old @standings).has_losing_place() { @standings.has_losing_place() }
+
   while @compare_next_case() {
+    invariant @has_only_advanced(old self)
+    invariant if (old @standings).has_losing_place() { @standings.has_losing_place() }
+    decreases @ledger.spent - @compared
+
     @settle()
     @try_margin()
   }
@@ -483,6 +532,15 @@ fn Race.catch_up(edit self) {
 
 // Returns false if some survivor has yet to complete the next case, or none is left.
 fn Race.compare_next_case(edit self) -> Bool {
+  claim identical(self, Race { ..old self, leads: @leads, totals: @totals, compared: @compared })
+  claim if result {
+    @compared == old @compared + 1
+      and @compared <= @ledger.spent
+      and not @standings.survivors().is_empty()
+  } else {
+    identical(self, old self) and @is_up_to_date()
+  }
+
   survivors = @standings.survivors()
   if survivors.is_empty() { return false }
   scores = @ledger.scores_on(survivors, @compared) else return false
@@ -497,6 +555,7 @@ fn Race.compare_next_case(edit self) -> Bool {
 fn Race.settle(edit self) {
   claim terminates
   claim identical(self, Race { ..old self, standings: @standings })
+  claim @has_only_advanced(old self) and @standings.has_losing_place()
 
   @standings.settle((candidate, rival) => @leads.get(candidate, rival))
 }
@@ -506,7 +565,8 @@ fn Race.try_margin(edit self) {
   spec gap = (old @standings).gap(leaders, old @leads)
 
   claim identical(self, Race { ..old self, standings: @standings })
-  claim standings.is_start_of(old @standings.decisions, @standings.decisions)
+  claim @has_only_advanced(old self)
+  claim if (old @standings).has_losing_place() { @standings.has_losing_place() }
   claim if not leaders.is_empty() and gap <= @margin {
     identical(@standings.margin, some(@margin))
       and @margin > 0.0
@@ -525,6 +585,21 @@ spec fn Race.is_up_to_date(self) -> Bool {
     or any candidate, verdict in @standings.verdicts {
       verdict is none and not @ledger.is_scored(Trial { candidate, case: @compared })
     }
+}
+
+// At most, it has compared more cases and made more decisions, in which the withdrawn had no part.
+spec fn Race.has_only_advanced(self, before: Race) -> Bool {
+  earlier = before.standings
+  @names == before.names
+    and identical(@rules, before.rules)
+    and identical(@margin, before.margin)
+    and identical(@ledger, before.ledger)
+    and @standings.withdrawn == earlier.withdrawn
+    and standings.is_start_of(earlier.decisions, @standings.decisions)
+    and standings.name_none_of(earlier.withdrawn, earlier.decisions.size, @standings.decisions)
+    and (identical(@standings.margin, earlier.margin)
+      or (@margin > 0.0 and identical(@standings.margin, some(@margin))))
+    and if earlier.survivors().is_empty() { identical(@standings, earlier) }
 }
 
 spec fn both_completed(trials: ledger.Ledger, a: Size, b: Size, cases: Int) -> Bool {

@@ -75,16 +75,23 @@ pub type Standings {
   claim tally(@verdicts, :won) <= @places and tally(@verdicts, :lost) <= @verdicts.size - @places
   // While anyone still has to lose, a winning place is open.
   claim tally(@verdicts, :won) < @places or tally(@verdicts, :lost) == @verdicts.size - @places
-  // Each verdict has one decision.
+  // Each verdict has one decision or one withdrawal.
+  claim every candidate in @withdrawn {
+    candidate < @verdicts.size and @verdicts[candidate] == Verdict.lost
+  }
   claim every made in @decisions {
     made.candidate < @verdicts.size and @verdicts[made.candidate] == made.verdict
   }
   claim every candidate, verdict in @verdicts {
-    @decisions.count(made => made.candidate == candidate) == if verdict is none { 0 } else { 1 }
+    @decisions.count(made => made.candidate == candidate)
+        + @withdrawn.count(other => other == candidate)
+      == if verdict is none { 0 } else { 1 }
   }
   claim @decisions.count(made => made.verdict == :won) == tally(@verdicts, :won)
-  claim @decisions.size == tally(@verdicts, :won) + tally(@verdicts, :lost)
+  claim @decisions.size + @withdrawn.size == tally(@verdicts, :won) + tally(@verdicts, :lost)
   claim every made in @decisions { made.is_supported(@verdicts.size) }
+  // No withdrawal leaves a decision short of rivals.
+  claim every made in @decisions { made.has_rivals_besides(@withdrawn) }
   // A loser names just the winners that came before it, and a winner names none.
   claim every at, made in @decisions {
     made.earlier_winners == if made.verdict == :lost { winners_among(@decisions[..at]) } else { [] }
@@ -93,10 +100,12 @@ pub type Standings {
   claim (@margin is not none) == any made in @decisions { made.is_within_margin }
   claim every made in @decisions { made.keeps_to(@margin) }
   claim name_every_leader(@decisions)
-  // Unless it's within the margin, a verdict can only be wrong if some bound that was cited is
-  // wrong.
+  // Unless it's within the margin, a verdict can only be wrong if some decision has fewer true
+  // bounds than the rivals that it needed.
   claim every truth: [Verdict] {
-    if is_possible(truth, @verdicts.size, @places) and cite_only_truths(@decisions, truth) {
+    if is_possible(truth, @verdicts.size, @places)
+        and leaves_out(truth, @withdrawn)
+        and cite_enough_truths(@decisions, truth) {
       if @margin is none { agree_with(@verdicts, truth) } else { are_right(@decisions, truth) }
     }
   }
@@ -108,6 +117,7 @@ pub fn Standings.new(candidates: Size, places: Size) -> Standings {
     and result.verdicts.size == candidates
     and result.decisions.is_empty()
     and result.margin is none
+    and result.withdrawn.is_empty()
 
   Standings { places, verdicts: List<Verdict?>.filled(candidates, none), decisions: [] }
 }
@@ -129,11 +139,28 @@ pub fn Standings.survivors(self) -> List<Size> {
 
 // Takes a survivor out of the race. The standings then have to be settled again.
 pub fn Standings.withdraw(edit self, number: Int) fails BadWithdrawal {
+  claim if succeeds {
+    Size.of(number) is some(leaving)
+      and leaving < @verdicts.size
+      and (old @verdicts).get(leaving) == some(none)
+      and identical(self, Standings { ..old self, verdicts: @verdicts, withdrawn: @withdrawn })
+      and @verdicts == (old @verdicts).with_item_at(leaving, some(Verdict.lost))
+      and @withdrawn == old @withdrawn + [leaving]
+  } else {
+    identical(self, old self)
+  }
+
+  claim if (old self).has_losing_place() { succeeds == (old self).can_withdraw(number) }
+
   if not 0 <= number < @verdicts.size { fail :no_such_candidate(number) }
   candidate = Size(number)
   if @withdrawn.has(candidate) { fail :already_withdrawn(candidate) }
-  if @verdicts[candidate] == Verdict.won { fail :already_won(candidate) }
   if @verdicts[candidate] == Verdict.lost { fail :already_lost(candidate) }
+
+  // Once the losing places are full, all the rest are winners.
+  if @verdicts[candidate] == Verdict.won or @open_places(:lost) == 0 {
+    fail :already_won(candidate)
+  }
 
   // A loser can't be brought back, so it has to stay a loser among the candidates that are left.
   gone = @withdrawn + [candidate]
@@ -148,6 +175,8 @@ pub fn Standings.withdraw(edit self, number: Int) fails BadWithdrawal {
 // Whether it still names enough rivals if these candidates are gone. A winner always does, since
 // it's the one that's ahead, and each rival that goes takes a losing place with it.
 fn Decision.stands_without(self, gone: [Size]) -> Bool {
+  claim result == @has_rivals_besides(gone)
+
   @evidence.count(item => not gone.has(item.ahead)) >= @rivals_needed
 }
 
@@ -161,6 +190,8 @@ pub fn Standings.settle(edit self, lead: pure fn(Size, Size) -> Lead) {
   claim every i, verdict in old @verdicts { verdict is none or @verdicts[i] == verdict }
   claim is_start_of(old @decisions, @decisions)
   claim cite_from(old @decisions.size, @decisions, lead)
+  claim @withdrawn == old @withdrawn and name_none_of(@withdrawn, old @decisions.size, @decisions)
+  claim @has_losing_place()
   claim every candidate in 0..@verdicts.size {
     not @is_due(candidate, :lost, lead) and not @is_due(candidate, :won, lead)
   }
@@ -184,6 +215,7 @@ pub fn Standings.settle_within(edit self, margin: F64, leaders: [Size], leads: L
   claim @places == old @places and @verdicts.size == old @verdicts.size and @is_whole()
   claim is_start_of(old @decisions, @decisions)
   claim cite_from(old @decisions.size, @decisions, (a, b) => leads.get(a, b))
+  claim @withdrawn == old @withdrawn and name_none_of(@withdrawn, old @decisions.size, @decisions)
   claim if not leaders.is_empty() and (old self).gap(leaders, leads) <= margin {
     identical(@margin, some(margin)) and @is_settled_for(leaders, old self)
   } else {
@@ -241,6 +273,7 @@ fn Standings.drop_within(edit self, margin: F64, loser: Size, leaders: [Size], l
   claim @has_decided_within(old self, margin, loser, :lost)
   claim @decisions[old @decisions.size].names(leaders)
   claim cite_from(old @decisions.size, @decisions, (a, b) => leads.get(a, b))
+  claim @withdrawn == old @withdrawn and name_none_of(@withdrawn, old @decisions.size, @decisions)
 
   made = Decision {
     candidate: loser,
@@ -325,6 +358,7 @@ fn Standings.sweep(edit self, verdict: Verdict, lead: pure fn(Size, Size) -> Lea
 
   claim identical(@margin, old @margin) and @is_whole()
   claim is_start_of(old @decisions, @decisions) and cite_from(old @decisions.size, @decisions, lead)
+  claim @withdrawn == old @withdrawn and name_none_of(@withdrawn, old @decisions.size, @decisions)
   claim if @decisions.size == old @decisions.size {
     identical(self, old self)
       and every candidate in 0..@verdicts.size { not @is_due(candidate, verdict, lead) }
@@ -351,6 +385,7 @@ fn Standings.try_to_decide(
 
   claim identical(@margin, old @margin) and @is_whole()
   claim is_start_of(old @decisions, @decisions) and cite_from(old @decisions.size, @decisions, lead)
+  claim @withdrawn == old @withdrawn and name_none_of(@withdrawn, old @decisions.size, @decisions)
 
   if @verdicts[candidate] is not none or not @has_room(verdict) { return }
   rivals_needed = @open_places(opposite(verdict))
@@ -359,13 +394,15 @@ fn Standings.try_to_decide(
   prove every truth: [Verdict] {
     if is_possible(truth, @verdicts.size, @places)
         and agree_with(@verdicts, truth)
-        and every item in evidence { item.fits(truth) } {
+        and evidence.count(item => item.fits(truth)) >= rivals_needed {
       truth[candidate] == verdict
     }
   } by {
     enough_rivals_settle_it(@verdicts, @places, candidate, verdict, evidence, truth)
   }
 
+  // This makes the proof that a loser accounts for every place quicker and steadier.
+  prove @winners().size == tally(@verdicts, :won)
   earlier_winners = if verdict == :lost { @winners() } else { [] }
   @verdicts[candidate] = verdict
   @decisions.push(Decision { candidate, verdict, rivals_needed, evidence, earlier_winners })
@@ -399,6 +436,7 @@ fn Standings.evidence_for(
   claim result.size == @clear_rivals(candidate, verdict, @verdicts.size, lead)
   claim every evidence in result {
     @verdicts[evidence.rival(verdict)] != opposite(verdict)
+      and not @withdrawn.has(evidence.rival(verdict))
       and identical(evidence.lead, lead(evidence.ahead, evidence.behind))
   }
 
@@ -455,6 +493,7 @@ spec fn Standings.clear_rivals(
     Size.of(number) is some(rival)
       and rival < @verdicts.size
       and rival != candidate
+      and not @withdrawn.has(rival)
       and match verdict {
         :won => @verdicts[rival] != Verdict.lost and lead(candidate, rival).low > 0.0
         :lost => @verdicts[rival] != Verdict.won and lead(rival, candidate).low > 0.0
@@ -472,6 +511,35 @@ spec fn cite_from(first: Int, decisions: [Decision], lead: pure fn(Size, Size) -
     at < first
       or every item in made.evidence { identical(item.lead, lead(item.ahead, item.behind)) }
   }
+}
+
+// The decisions from `first` on cite no bound on any of these candidates.
+pub spec fn name_none_of(gone: [Size], first: Int, decisions: [Decision]) -> Bool {
+  every at, made in decisions {
+    at < first
+      or every item in made.evidence { not gone.has(item.ahead) and not gone.has(item.behind) }
+  }
+}
+
+// If anyone is still racing, someone still has to lose. This is only false until `settle` is
+// called.
+pub spec fn Standings.has_losing_place(self) -> Bool {
+  tally(@verdicts, :lost) < @verdicts.size - @places
+    or every verdict in @verdicts { verdict is not none }
+}
+
+// It's a survivor's number, and no loser needs it as a rival.
+pub spec fn Standings.can_withdraw(self, number: Int) -> Bool {
+  Size.of(number) is some(candidate)
+    and candidate < @verdicts.size
+    and @verdicts[candidate] is none
+    and every made in @decisions {
+      made.verdict == :won or made.has_rivals_besides(@withdrawn + [candidate])
+    }
+}
+
+pub spec fn Decision.has_rivals_besides(self, gone: [Size]) -> Bool {
+  @evidence.count(item => not gone.has(item.ahead)) >= @rivals_needed
 }
 
 // They're different survivors, in order, and there's one for each winning place that's open.
@@ -591,7 +659,7 @@ spec fn is_evidence_for(
     }
 }
 
-spec fn Evidence.rival(self, verdict: Verdict) -> Int {
+spec fn Evidence.rival(self, verdict: Verdict) -> Size {
   if verdict == :won { @behind } else { @ahead }
 }
 
@@ -600,11 +668,24 @@ pub spec fn is_possible(truth: [Verdict], candidates: Int, places: Int) -> Bool 
   truth.size == candidates and truth.count(verdict => verdict == :won) == places
 }
 
+// The true winners are all among the candidates that weren't withdrawn.
+pub spec fn leaves_out(truth: [Verdict], withdrawn: [Size]) -> Bool {
+  every candidate in withdrawn { truth.get(candidate) == Verdict.lost }
+}
+
 // None of the decisions' bounds puts a true loser ahead of a true winner. Those of a decision
-// within the margin aren't asked about.
-pub spec fn cite_only_truths(decisions: [Decision], truth: [Verdict]) -> Bool {
+// within the margin aren't asked about, and a withdrawn candidate may be ahead of anyone.
+pub spec fn cite_only_truths(decisions: [Decision], truth: [Verdict], withdrawn: [Size]) -> Bool {
   every made in decisions {
-    made.is_within_margin or every item in made.evidence { item.fits(truth) }
+    made.is_within_margin
+      or every item in made.evidence { withdrawn.has(item.ahead) or item.fits(truth) }
+  }
+}
+
+// Each decision has as many bounds that fit the truth as it needed, or is within the margin.
+spec fn cite_enough_truths(decisions: [Decision], truth: [Verdict]) -> Bool {
+  every made in decisions {
+    made.is_within_margin or made.evidence.count(item => item.fits(truth)) >= made.rivals_needed
   }
 }
 
@@ -615,12 +696,15 @@ pub spec fn are_right(decisions: [Decision], truth: [Verdict]) -> Bool {
   }
 }
 
-// Whether the true verdicts go to the candidates with the best true means. The means are whole
-// numbers of a unit that can be as fine as you like, and higher is better.
-pub spec fn is_by_merit(truth: [Verdict], means: [Int]) -> Bool {
+// Whether the true verdicts go to the candidates with the best true means, of those that weren't
+// withdrawn. The means are whole numbers of a unit that can be as fine as you like, and higher is
+// better.
+pub spec fn is_by_merit(truth: [Verdict], means: [Int], withdrawn: [Size]) -> Bool {
   truth.size == means.size and every a in 0..truth.size {
     every b in 0..truth.size {
-      if truth[a] == :won and truth[b] == :lost { means[a] >= means[b] }
+      if truth[a] == :won and truth[b] == :lost and not withdrawn.any(gone => gone == b) {
+        means[a] >= means[b]
+      }
     }
   }
 }

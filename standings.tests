@@ -245,3 +245,9 @@ test "after a withdrawal, the decisions are those of a race that never had the c
       others.map(((a, b)) => (renumbered(a, gone), renumbered(b, gone))),
     ).decisions
 }
+
+test "the last losing place can only be taken once, even before the standings are settled again" {
+  var standings = settled(2, 1, [])
+  standings.withdraw(0)
+  expect standings.withdraw(1) fails :already_won(1)
+}

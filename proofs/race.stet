@@ -13,7 +13,8 @@ pub proof fn no_loser_is_better_by_more_than_the_margin(
   spec shown = race.outcome()
 
   require standings.is_possible(truth, race.names.size, race.rules.winners),
-    standings.is_by_merit(truth, means)
+    standings.leaves_out(truth, shown.withdrawn)
+  require standings.is_by_merit(truth, means, shown.withdrawn)
   require slack >= 0
   require standings.cite_true_bounds(shown.winners, shown.margin, means, slack)
   require standings.cite_true_bounds(shown.losers, shown.margin, means, slack)

@@ -19,8 +19,8 @@ proof fn enough_rivals_settle_it(
   require is_possible(truth, verdicts.size, places), agree_with(verdicts, truth)
   require 0 <= candidate < verdicts.size, verdicts[candidate] is none
   require is_evidence_for(evidence, candidate, verdict, verdicts.size)
-  require every item in evidence { item.fits(truth) and verdicts[item.rival(verdict)] != other }
-  require evidence.size >= room - tally(verdicts, other)
+  require every item in evidence { verdicts[item.rival(verdict)] != other }
+  require evidence.count(item => item.fits(truth)) >= room - tally(verdicts, other)
 
   claim truth[candidate] == verdict
 
@@ -29,7 +29,7 @@ proof fn enough_rivals_settle_it(
       verdicts.with_item_at(candidate, some(other)),
       truth,
       other,
-      evidence.map(item => item.rival(verdict)),
+      evidence.filter(item => item.fits(truth)).map(item => Int(item.rival(verdict))),
     )
   }
 }
@@ -64,6 +64,18 @@ proof fn rivals_take_places(
   }
 }
 
+// Each decision has enough rivals without the withdrawn, so their bounds needn't fit the truth.
+pub proof fn true_bounds_make_right_decisions(standings: Standings, truth: [Verdict]) {
+  spec gone = standings.withdrawn
+
+  require is_possible(truth, standings.verdicts.size, standings.places), leaves_out(truth, gone)
+  require cite_only_truths(standings.decisions, truth, gone)
+
+  claim are_right(standings.decisions, truth)
+
+  prove cite_enough_truths(standings.decisions, truth)
+}
+
 // Leaving some candidates out of a list shortens it by just their number.
 proof fn the_rest_are_counted(all: [Size], left_out: [Size]) {
   require is_ascending(all), is_ascending(left_out), every one in left_out { all.has(one) }
@@ -95,15 +107,18 @@ pub proof fn no_loser_is_far_ahead(
   spec verdicts = standings.verdicts
 
   require standings.is_whole(), slack >= 0
-  require is_possible(truth, verdicts.size, standings.places), is_by_merit(truth, means)
+  require is_possible(truth, verdicts.size, standings.places),
+    leaves_out(truth, standings.withdrawn)
+  require is_by_merit(truth, means, standings.withdrawn)
   require cite_true_bounds(decisions, standings.margin, means, slack)
   require any made in decisions { identical(made, loser) }, loser.verdict == :lost
   require any made in decisions { identical(made, winner) }, winner.verdict == :won
 
   claim means[loser.candidate] - means[winner.candidate] <= slack
 
-  prove cite_only_truths(decisions, truth)
-  prove are_right(decisions, truth)
+  prove cite_only_truths(decisions, truth, standings.withdrawn)
+  true_bounds_make_right_decisions(standings, truth)
+  prove every made in decisions { not standings.withdrawn.has(made.candidate) }
   prove every dropped in decisions {
     every accepted in decisions {
       if dropped.is_within_margin
