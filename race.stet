@@ -521,8 +521,6 @@ fn Race.catch_up(edit self) {
   claim if (old @standings).has_losing_place() { @standings.has_losing_place() }
 
   while @compare_next_case() {
-    invariant @has_only_advanced(old self)
-    invariant if (old @standings).has_losing_place() { @standings.has_losing_place() }
     decreases @ledger.spent - @compared
 
     @settle()

@@ -288,6 +288,8 @@ fn Standings.drop_within(edit self, margin: F64, loser: Size, leaders: [Size], l
     is_within_margin: true,
   }
 
+  // This makes the proof quicker and steadier.
+  prove made.accounts_for(@places) by { prove @winners().size == tally(@verdicts, :won) }
   @margin = margin
   @verdicts[loser] = :lost
   @decisions.push(made)
@@ -401,8 +403,6 @@ fn Standings.try_to_decide(
     enough_rivals_settle_it(@verdicts, @places, candidate, verdict, evidence, truth)
   }
 
-  // This makes the proof that a loser accounts for every place quicker and steadier.
-  prove @winners().size == tally(@verdicts, :won)
   earlier_winners = if verdict == :lost { @winners() } else { [] }
   @verdicts[candidate] = verdict
   @decisions.push(Decision { candidate, verdict, rivals_needed, evidence, earlier_winners })

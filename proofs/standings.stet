@@ -72,8 +72,6 @@ pub proof fn true_bounds_make_right_decisions(standings: Standings, truth: [Verd
   require cite_only_truths(standings.decisions, truth, gone)
 
   claim are_right(standings.decisions, truth)
-
-  prove cite_enough_truths(standings.decisions, truth)
 }
 
 // Leaving some candidates out of a list shortens it by just their number.
@@ -116,9 +114,10 @@ pub proof fn no_loser_is_far_ahead(
 
   claim means[loser.candidate] - means[winner.candidate] <= slack
 
-  prove cite_only_truths(decisions, truth, standings.withdrawn)
   true_bounds_make_right_decisions(standings, truth)
   prove every made in decisions { not standings.withdrawn.has(made.candidate) }
+
+  // These are the pairs that the margin's own bounds compare.
   prove every dropped in decisions {
     every accepted in decisions {
       if dropped.is_within_margin
