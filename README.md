@@ -49,16 +49,17 @@ demo/main.stet is a longer example, which picks the best two of six bin-packing 
 | `report(trial, score)` | Takes a score. Scores may come back in any order |
 | `pending()` | Lists the trials whose scores are still needed, earliest case first |
 | `state()` | Returns `:running`, `:decided`, `:out_of_trials` or `:out_of_cases` |
-| `outcome()` | Lists the `winners`, the `losers` and the `unresolved`, at any time. Each winner and loser has its `evidence`, and each loser has its `earlier_winners`. It also gives the `leaders` and their `gap`, or the `margin` that settled the race |
+| `outcome()` | Lists the `winners`, the `losers`, the `withdrawn` and the `unresolved`, at any time. Each winner and loser has its `evidence`, and each loser has its `earlier_winners`. It also gives the `leaders` and their `gap`, or the `margin` that settled the race |
 | `lead(a, b)` | Gives the bounds on how much better a is than b, in the scores' units |
 | `raise_budget(budget)` | Lets an unresolved race go on. If you don't give `cases`, it keeps its limit on them. You can raise that limit, but not lift it |
 | `set_margin(margin)` | Replaces the margin, and tries it at once, even if the budget has run out or scores are pending. A bad one fails with `BadRules.margin` |
+| `withdraw(candidate)` | Takes an unresolved candidate out of the race, even if the budget has run out or its scores are pending. A refusal is a `BadWithdrawal`, which says why |
 
 For parallel workers, call `next_trial` whenever one is free, and `report` whenever one finishes, until `state()` isn't `:running`.
 
 **The confidence depends on you in three ways.**
 - The cases have to be independent draws from the workload that you care about. Use a case's number as a seed, or as a position in a list that you've shuffled. Don't cycle through a short list: set `budget.cases` to its size.
-- Every trial needs a score. If a worker was lost, run its trial again. If the candidate itself crashed or timed out, report the score that this deserves, such as the worst.
+- Every trial needs a score. If a worker was lost, run its trial again. If the candidate itself crashed or timed out, report the score that this deserves, such as the worst. If you can't use it at all, withdraw it.
 - The range has to be declared beforehand. Keep it narrow, since the cases that it takes grow with the range divided by the lead.
 
 ## How it decides
@@ -92,8 +93,26 @@ lost within the margin: a
 ```
 At your confidence, no loser's true mean is then better than any winner's by more than that margin, and the decisions that aren't marked are exactly right.
 
+### Withdrawing a candidate
+After `withdraw`, the race is for the best of your other candidates, with the same winning places and one losing place fewer. The decisions above and then the margin are tried at once, and then the cases that were only waiting for that candidate are compared. Its trials stay charged, and the bounds don't get tighter. The outcome lists the `withdrawn` in the order of their withdrawal:
+```
+Decided after 30 trials.
+won: a
+  every losing place was filled
+lost: b
+  a beats b by 0.0619 to 1.00, from 9 cases
+withdrawn: c
+```
+| `BadWithdrawal` | When |
+|-|-|
+| `:no_such_candidate(number)` | The number is no candidate's |
+| `:already_won(candidate)`, `:already_lost(candidate)`, `:already_withdrawn(candidate)` | It isn't unresolved |
+| `:needed_as_rival(candidate, loser)` | That loser would be left with fewer rivals than it needed, not counting any that are withdrawn |
+
+**You can't withdraw a candidate that a loser still needs as a rival.** If c lost to a alone, then without a it might be the best of the rest, and a decision is never taken back. To have the best of the rest then, start a new race. You can report the scores that you've kept to it, for the same cases.
+
 ### What it costs
-With n candidates, a race holds about 140 n² + 1,100 n bytes, plus its evidence, each loser's earlier winners, and about 9 bytes for each trial. Its own work came to 0.1 to 0.2 ms a trial with 1,000 candidates, and under 1 µs with two. `pending` looks at every case that's under way, so with a large `cases_at_once`, check `state` after each score instead. Do that in a wide race too, since `outcome` ranks the survivors and compares each leader with each of the rest. With 1,000 survivors, that took 0.7 ms for one place and 7 ms for 500.
+With n candidates, a race holds about 140 n² + 1,100 n bytes, plus its evidence, each loser's earlier winners, and about 9 bytes for each trial. Its own work came to 0.1 to 0.2 ms a trial with 1,000 candidates, and under 1 µs with two. `pending` looks at every case that's under way, so with a large `cases_at_once`, check `state` after each score instead. Do that in a wide race too, since `outcome` ranks the survivors and compares each leader with each of the rest. With 1,000 survivors, that took 0.7 ms for one place and 7 ms for 500. Withdrawing one of 1,000 candidates took 8 to 20 ms.
 
 ## What's proved
 These hold for any number of candidates, any rules and any order of calls. They rely on what Stet's own libraries claim, some of which is assumed.
@@ -103,13 +122,13 @@ These hold for any number of candidates, any rules and any order of calls. They 
 - No bound takes in a case until both of its candidates have completed it.
 
 **Decisions**
-- If none of the bounds that a race cites puts a true loser ahead of a true winner, then all its winners and losers are right, apart from those that are marked as within the margin.
+- If none of the bounds that a race cites puts a true loser ahead of a true winner, then all its winners and losers are right, apart from those that are marked as within the margin. The true winners are the best of those that you haven't withdrawn, and a bound may put a withdrawn candidate ahead of anyone.
 - Every loser names at least one rival. Unless it lost within the margin, each rival that it names has a lower bound above 0 on its lead. No decision is taken back or changed.
 - A loser's `earlier_winners` are just the winners that were decided before it, in that order. Their number and its `rivals_needed` add up to the number of winning places, and none of them is also named as its rival. A winner has none.
-- When a race makes decisions, it makes all those that the bounds allow by the rule above. That it does so after every case is only tested.
-- Each candidate is a winner, a loser or unresolved, and only one of those. A race is `:decided` only if none is unresolved and every winning place is filled.
+- When a race makes decisions, it makes all those that the bounds allow by the rule above. That it does so after every case and every withdrawal is only tested.
+- Each candidate is a winner, a loser, withdrawn or unresolved, and only one of those. A race is `:decided` only if none is unresolved and every winning place is filled.
 - A race is `:out_of_trials` only if its budget can't cover another case, and `:out_of_cases` only if the survivors have completed them all.
-- A printed report begins with "Decided" exactly if the race is `:decided`, and has a line for each piece of evidence and each earlier winner. What those lines say, and where they stand, are only tested.
+- A printed report begins with "Decided" exactly if the race is `:decided`, and has a line for each piece of evidence, each earlier winner and each withdrawn candidate. What those lines say, and where they stand, are only tested.
 
 **The margin**
 - If the bounds that a race cites are true, no loser's true mean is better than any winner's by more than the margin that settled it, whether or not either is marked.
@@ -118,6 +137,11 @@ These hold for any number of candidates, any rules and any order of calls. They 
 - The leaders are survivors, one for each winning place that's open, and the gap is the largest upper bound on another survivor's lead over one of them, or 5e-324 if that's more. That the leaders have the best means is only tested.
 - `set_margin` takes a margin exactly if it's at least 0 and narrower than the range, and one that's refused changes nothing. No other call changes the margin, and no call changes a decided race's decisions or the margin that settled it.
 - If the outcome gives a gap, `set_margin` takes it. That or any larger margin that it takes decides the race for just those leaders, and a smaller one decides nobody.
+
+**Withdrawals**
+- `withdraw` takes a number exactly if it's an unresolved candidate's, and every loser would still name as many rivals as it needed, not counting the withdrawn. One that's refused changes nothing. Which reason it gives is only tested.
+- It adds that candidate to the end of `withdrawn`, which no other call changes. It leaves the trials, their scores and the budget as they were, and leaves no case waiting that all the survivors have completed.
+- A withdrawn candidate gets no new trials, has none pending, never wins and is never a leader. No later decision cites a bound on it, and the gap leaves it out.
 
 **Trials and scores**
 - `next_trial` gives no trial to a candidate that was dropped or accepted, and never gives the same one twice. It keeps to `cases_at_once`, and to the last limits on trials and on cases that you gave and the race accepted. It gives each survivor a case before it gives any of them the next, and gives nothing unless the race is `:running`.
@@ -129,16 +153,17 @@ These hold for any number of candidates, any rules and any order of calls. They 
 
 **Panics and endless loops**
 - `next_trial`, `pending`, `state`, `outcome`, `raise_budget`, `set_margin` and a valid call of `lead` always end, and never panic.
-- `Race.new` always ends. It and `report` can't panic, unless they look up the lead of a candidate that doesn't exist. That they don't is checked on every call.
+- `Race.new`, `report` and `withdraw` always end. They can't panic, unless they look up the lead of a candidate that doesn't exist. That they don't is checked on every call.
 
-Running out of memory isn't covered. Nor is it proved that `report` and `run` end, or that `run` and printing never panic, and the other proofs about them are of the calls that return. Those about `run` were made only for a `measure` that fails with an `Int` or not at all. A copy of a `Race` is a race of its own, and will hand out the same trials again.
+Running out of memory isn't covered. Nor is it proved that `run` ends, or that `run` and printing never panic, and the other proofs about them are of the calls that return. Those about `run` were made only for a `measure` that fails with an `Int` or not at all. A copy of a `Race` is a race of its own, and will hand out the same trials again.
 
 ## What's only tested
 - That the formula's bounds hold at the stated confidence. That rests on the argument in floor.stet, on its table of stakes and shares, and on floating-point arithmetic. The argument assumes independent draws, so it doesn't cover a shuffled list. Tests work out the exact error rate for streams and shuffled lists of two values, and for races of up to twelve candidates at risks down to one in a billion. They also count the mistakes in hundreds of simulated races, and recompute the bounds in another way.
 - That a decision is made on the very case that allows it and names every rival that counts, that a winner's `rivals_needed` is right, and that a race takes few trials.
 - That the leaders have the best means, with ties to the earlier candidate, that the margin is tried after each case's other decisions, and the order of the decisions that it makes. Races whose margins keep changing are compared with a plain model.
+- That a withdrawal tries the usual decisions and the margin before the cases that were waiting, and that the race runs again if its budget now covers a case. Races with withdrawals are compared with the same model, and their mistakes are counted against known means.
 - That `run` calls `measure` once for each trial that it picks and reports that score, and calls it again only if that call failed or its score was refused.
-- That the order in which scores come back doesn't change a decision. With more than one case at once, it can change how soon the budget runs out.
+- That the order in which scores come back doesn't change a decision. With more than one case at once, it can change how soon the budget runs out. A withdrawal or a new margin acts on the cases that have been compared by then.
 - That a case isn't begun unless the budget covers it for every survivor.
 - That a backlog of pending trials doesn't slow `next_trial`, `report`, `state` or `run`.
 - The rest of the printed report, including that its bounds are rounded outward, and which reason `Race.new` gives for a refusal.
