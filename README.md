@@ -109,7 +109,7 @@ withdrawn: c
 | `:already_won(candidate)`, `:already_lost(candidate)`, `:already_withdrawn(candidate)` | It isn't unresolved |
 | `:needed_as_rival(candidate, loser)` | That loser would be left with fewer rivals than it needed, not counting any that are withdrawn |
 
-**You can't withdraw a candidate that a loser still needs as a rival.** If c lost to a alone, then without a it might be the best of the rest, and a decision is never taken back. To have the best of the rest then, start a new race. You can report the scores that you've kept to it, for the same cases.
+**You can't withdraw a candidate that a loser still needs as a rival.** If c lost to a alone, then without a it might be the best of the rest, and a decision is never taken back. To find the best of the rest, begin a new race with the same list, and withdraw that candidate before its first trial. If you've kept your scores, you can report them again for the same cases, and run only the trials that are new.
 
 ### What it costs
 With n candidates, a race holds about 140 n² + 1,100 n bytes, plus its evidence, each loser's earlier winners, and about 9 bytes for each trial. Its own work came to 0.1 to 0.2 ms a trial with 1,000 candidates, and under 1 µs with two. `pending` looks at every case that's under way, so with a large `cases_at_once`, check `state` after each score instead. Do that in a wide race too, since `outcome` ranks the survivors and compares each leader with each of the rest. With 1,000 survivors, that took 0.7 ms for one place and 7 ms for 500. Withdrawing one of 1,000 candidates took 8 to 20 ms.
