@@ -57,9 +57,10 @@ demo/main.stet is a longer example, which picks the best two of six bin-packing 
 
 For parallel workers, call `next_trial` whenever one is free, and `report` whenever one finishes, until `state()` isn't `:running`.
 
-**The confidence depends on you in three ways.**
+**The confidence depends on you in four ways.**
 - The cases have to be independent draws from the workload that you care about. Use a case's number as a seed, or as a position in a list that you've shuffled. Don't cycle through a short list: set `budget.cases` to its size.
 - Every trial needs a score. If a worker was lost, run its trial again. If the candidate itself crashed or timed out, report the score that this deserves, such as the worst. If you can't use it at all, withdraw it.
+- Each candidate has to stay the same throughout. If one breaks for good partway, don't give it the worst score from then on: those that it has beaten stay dropped, so a worse one could win. Withdraw it, or begin a new race if that's refused.
 - The range has to be declared beforehand. Keep it narrow, since the cases that it takes grow with the range divided by the lead.
 
 ## How it decides
@@ -117,12 +118,14 @@ With n candidates, a race holds about 140 n² + 1,100 n bytes, plus its evidence
 ## What's proved
 These hold for any number of candidates, any rules and any order of calls. They rely on what Stet's own libraries claim, some of which is assumed.
 
+They go by the scores that the race holds. It's proved to keep each score that it takes from you, but that it never fills in a missing one is only tested.
+
 **Bounds**
 - Every bound that a race cites, or that `lead` gives, is just what the formula in floor.stet gives for the two candidates' reported scores, at an even share of the risk that you stated. That the formula holds at that risk is only tested.
 - No bound takes in a case until both of its candidates have completed it.
 
 **Decisions**
-- If none of the bounds that a race cites puts a true loser ahead of a true winner, then all its winners and losers are right, apart from those that are marked as within the margin. The true winners are the best of those that you haven't withdrawn, and a bound may put a withdrawn candidate ahead of anyone.
+- If the bounds that a race cites are true, its winners and losers are right, apart from those that are marked as within the margin. They're judged among the candidates that you haven't withdrawn.
 - Every loser names at least one rival. Unless it lost within the margin, each rival that it names has a lower bound above 0 on its lead. No decision is taken back or changed.
 - A loser's `earlier_winners` are just the winners that were decided before it, in that order. Their number and its `rivals_needed` add up to the number of winning places, and none of them is also named as its rival. A winner has none.
 - When a race makes decisions, it makes all those that the bounds allow by the rule above. That it does so after every case and every withdrawal is only tested.
@@ -134,9 +137,9 @@ These hold for any number of candidates, any rules and any order of calls. They 
 - If the bounds that a race cites are true, no loser's true mean is better than any winner's by more than the margin that settled it, whether or not either is marked.
 - A race is only settled by the margin that it has at the time, and never by 0. The outcome gives that margin exactly if some decision is marked, and the race is then `:decided`.
 - A loser within the margin names each winner within the margin as a rival, and its bounds put it no more than the margin ahead of any rival. Such a winner needs no rival, and names none.
-- The leaders are survivors, one for each winning place that's open, and the gap is the largest upper bound on another survivor's lead over one of them, or 5e-324 if that's more. That the leaders have the best means is only tested.
+- If the outcome gives a gap, its leaders are survivors, one for each winning place that's open. The gap is the most by which the bounds let another survivor be better than a leader, and is always above 0. That the leaders have the best means is only tested.
 - `set_margin` takes a margin exactly if it's at least 0 and narrower than the range, and one that's refused changes nothing. No other call changes the margin, and no call changes a decided race's decisions or the margin that settled it.
-- If the outcome gives a gap, `set_margin` takes it. That or any larger margin that it takes decides the race for just those leaders, and a smaller one decides nobody.
+- If the outcome gives a gap, `set_margin` takes it. That or any larger margin that it takes decides the race for just those leaders, and a smaller one decides nobody. The rounding of the gap in a printed report is only tested.
 
 **Withdrawals**
 - `withdraw` takes a number exactly if it's an unresolved candidate's, and every loser would still name as many rivals as it needed, not counting the withdrawn. One that's refused changes nothing. Which reason it gives is only tested.
@@ -146,10 +149,10 @@ These hold for any number of candidates, any rules and any order of calls. They 
 **Trials and scores**
 - `next_trial` gives no trial to a candidate that was dropped or accepted, and never gives the same one twice. It keeps to `cases_at_once`, and to the last limits on trials and on cases that you gave and the race accepted. It gives each survivor a case before it gives any of them the next, and gives nothing unless the race is `:running`.
 - `raise_budget` takes a budget exactly if it's no smaller. If that gives no `cases`, the race keeps its limit on them, or keeps having none. No call lifts the limit, and neither `pending` nor `run` picks a case beyond it. Only `raise_budget` changes the budget, and one that's refused changes nothing.
-- `pending` lists just the survivors' trials that were handed out and have no score, earliest case first. A race is `:running` while it lists any, and a running race always has one of those or a trial to give.
+- `pending` lists just the survivors' trials that were handed out and have no score, earliest case first. A race is `:running` while it lists any, and a running race always has one of those or a trial to give. That it lists no trial twice is only tested.
 - Each trial that `run` picks is a survivor's, has no score, and is on the next case to be compared. If `run` returns without failing, the race has ended.
 - A score is taken exactly if it's in range, was asked for and isn't a repeat, and is then kept as it was given. One that's refused changes nothing, and the refusal says if it was out of range or a repeat.
-- `Race.new` refuses just the rules that make no sense, and repeated names.
+- `Race.new` succeeds exactly if the names all differ, `winners` is from 1 to their number, `confidence` is above 0 and below 1, `cases_at_once` is at least 1, the range's width is finite and at least about 2.2e-308, and the margin is one that `set_margin` would take.
 
 **Panics and endless loops**
 - `next_trial`, `pending`, `state`, `outcome`, `raise_budget`, `set_margin` and a valid call of `lead` always end, and never panic.
@@ -164,9 +167,10 @@ Running out of memory isn't covered. Nor is it proved that `run` ends, or that `
 - That a withdrawal tries the usual decisions and the margin before the cases that were waiting, and that the race runs again if its budget now covers a case. Races with withdrawals are compared with the same model, and their mistakes are counted against known means.
 - That `run` calls `measure` once for each trial that it picks and reports that score, and calls it again only if that call failed or its score was refused.
 - That the order in which scores come back doesn't change a decision. With more than one case at once, it can change how soon the budget runs out. A withdrawal or a new margin acts on the cases that have been compared by then.
+- That no call fills in a score that you didn't report, and that `pending` lists no trial twice.
 - That a case isn't begun unless the budget covers it for every survivor.
 - That a backlog of pending trials doesn't slow `next_trial`, `report`, `state` or `run`.
-- The rest of the printed report, including that its bounds are rounded outward, and which reason `Race.new` gives for a refusal.
+- The rest of the printed report, including whom it names as winners and losers and that its bounds are rounded outward, and which reason `Race.new` gives for a refusal.
 
 ## What's checked at run time
 `lead` checks that it's given two different candidates of the race, and panics otherwise. Printing an `Outcome` that you've edited panics if it has a candidate with no name.
