@@ -1,5 +1,6 @@
 // Withdraws several candidates together, as a caller would.
-import race { Budget, Race, Rules }
+import race { Budget, Outcome, Race, Rules, Trial }
+import random
 
 const names: List<Text> = ["a", "b", "c", "d"]
 
@@ -66,4 +67,89 @@ test "if a loser needs the second as a rival, the first isn't withdrawn either" 
   expect race.withdraw_together([0, 1]) fails :needed_as_rival(1, 3)
   expect race.outcome() == before
   expect race.withdraw(0) succeeds
+}
+
+data Setup {
+  seed: u32,
+  candidates: Int where 2 <= it <= 7,
+  winners: u8,
+  cases_at_once: Int where 1 <= it <= 30,
+  margin_tenths: Int where 0 <= it <= 3,
+}
+
+fn Setup.places(self) -> Size { 1 + Int(@winners) % (@candidates - 1) }
+
+// There are three levels, so ties are common.
+fn Setup.score(self, trial: Trial) -> F64 {
+  var level = random.stream(@seed, trial.candidate)
+  var noise = random.stream(@seed, 10 + trial.case * 7 + trial.candidate)
+  F64(level.below(3)) * 0.45 + noise.float() * 0.1
+}
+
+// Plays a race whose scores come back in any order. Now and then, it gives `check` the race so far
+// and a few numbers, which are mostly those of unresolved candidates.
+fn Setup.play(self, check: fn(Race, [Int])) {
+  rules = Rules {
+    ..with_trials(200),
+    winners: @places(),
+    cases_at_once: @cases_at_once,
+    margin: F64(@margin_tenths) / 10.0,
+  }
+
+  var race = Race.new(List.filled_by(@candidates, n => "c{n}"), rules)
+  var rng = random.new(@seed), running = List<Trial>()
+  loop {
+    while race.next_trial() is some(trial) { running.push(trial) }
+    if running.is_empty() or rng.chance(0.1) {
+      var group = race.outcome().unresolved.map(candidate => Int(candidate))
+      if rng.chance(0.3) { group.push(rng.between(-1, @candidates)) }
+      rng.shuffle(edit group)
+      check(race, group[..rng.between(0, group.size)])
+    }
+
+    if running.is_empty() { return }
+    trial = running.swap_remove(rng.below(running.size))
+    race.report(trial, @score(trial))
+    if rng.chance(0.005) {
+      race.withdraw(rng.below(@candidates)) catch _ {}
+    }
+  }
+}
+
+// They're different and unresolved, the rest can fill the places, and each loser is still a loser.
+fn can_all_go(outcome: Outcome, places: Size, group: [Int]) -> Bool {
+  leaving = outcome.unresolved.filter(candidate => group.has(candidate))
+  gone = outcome.withdrawn + leaving
+  leaving.size == group.size
+    and outcome.winners.size + outcome.unresolved.size - leaving.size >= places
+    and outcome.losers.all(loser => {
+      loser.evidence.count(item => not gone.has(item.ahead)) >= loser.rivals_needed
+    })
+}
+
+test "a group that can go does, with no part in what's decided, and any other changes nothing" (
+  setup: Setup,
+) {
+  setup.play((race, group) => {
+    var tried = copy race
+    before = race.outcome()
+    if not can_all_go(before, setup.places(), group) {
+      expect tried.withdraw_together(group) fails _
+      expect tried.outcome() == before and tried.pending() == race.pending()
+      return
+    }
+
+    tried.withdraw_together(group)
+    after = tried.outcome()
+    expect after.withdrawn == before.withdrawn + group.map(number => Size(number))
+    for made in after.winners[before.winners.size..] + after.losers[before.losers.size..] {
+      expect not group.has(made.candidate)
+      expect not made.evidence.any(item => group.has(item.ahead) or group.has(item.behind))
+    }
+
+    // Their order only shows in the list of the withdrawn.
+    var backward = copy race
+    backward.withdraw_together(group.reversed())
+    expect Outcome { ..backward.outcome(), withdrawn: after.withdrawn } == after
+  })
 }
