@@ -17,7 +17,7 @@
 11. With no margin, leaders and gaps have no effect on any trial, bound or decision.
 12. A withdrawn candidate gets no new trials, never wins, and plays no part in any later decision, or in the leaders and the gap.
 13. Each loser names at least as many rivals as it needed, not counting those that I've withdrawn. A withdrawal that would leave it with fewer is refused.
-14. A withdrawal that's refused says why, and changes nothing.
+14. Those that I withdraw together all go, or nothing changes. A withdrawal that's refused, of one or of several, says why.
 15. If I withdraw nobody, the rules for withdrawing have no effect on any trial, bound, decision or report.
 
 ## Other rules
@@ -35,7 +35,8 @@
 - A winner that's accepted early gets no new trials either.
 - A score that comes after its candidate was accepted, dropped or withdrawn is checked as usual, taken, and has no effect.
 - A withdrawn candidate's trials stay charged, and are no longer pending.
-- After a withdrawal, the usual decisions and then the margin are tried on the cases compared so far. Only then are the cases that were waiting for that candidate compared, in order.
+- Once all those that I named have gone, the usual decisions and then the margin are tried on the cases compared so far. Only then are the cases that were waiting for them compared, in order.
+- A loser can't take a winning place, so it doesn't count among the candidates that a withdrawal would leave.
 - A decision that was made before a withdrawal keeps its lines, even those that name the withdrawn candidate.
 - If several losers need a candidate as a rival, the refusal to withdraw it names the one that was dropped first.
 - If there are as many places as candidates, they all win with no trials. More places than that, or none, is refused.

@@ -102,8 +102,10 @@ pub type Race {
   claim every pub method {
     if (old @standings).has_losing_place() { @standings.has_losing_place() }
   }
-  // Only `withdraw` changes who is withdrawn, and no new decision cites a bound on one of them.
-  claim every pub method except [withdraw] { @standings.withdrawn == old @standings.withdrawn }
+  // Only a withdrawal changes who is withdrawn, and no new decision cites a bound on one of them.
+  claim every pub method except [withdraw, withdraw_together] {
+    @standings.withdrawn == old @standings.withdrawn
+  }
   claim every pub method {
     standings.name_none_of(
       @standings.withdrawn,
@@ -331,7 +333,26 @@ pub fn Race.withdraw(edit self, candidate: Int) fails BadWithdrawal {
 
   claim identical(@ledger, old @ledger)
 
-  @standings.withdraw(candidate)
+  @withdraw_together([candidate])
+}
+
+// Withdraws all of these candidates, or none of them. Each is checked in turn, as if those before
+// it were gone, and nothing is decided until they all are. So none of them can win meanwhile.
+pub fn Race.withdraw_together(edit self, candidates: [Int]) fails BadWithdrawal {
+  claim never panics except [Race.settle]
+  claim terminates
+  claim succeeds == (old @standings).can_withdraw_together(candidates)
+  claim if succeeds and not candidates.is_empty() {
+    standings.is_followed_by(old @standings.withdrawn, candidates, @standings.withdrawn)
+      and @is_up_to_date()
+  } else {
+    identical(self, old self)
+  }
+
+  claim identical(@ledger, old @ledger)
+
+  if candidates.is_empty() { return }
+  @standings.withdraw(candidates)
   @settle()
   @try_margin()
   @catch_up()

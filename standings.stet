@@ -34,7 +34,7 @@ pub data Decision {
   is_within_margin: Bool = false,
 }
 
-// Why a candidate wasn't withdrawn. Each case begins with the number that was given.
+// Why nobody was withdrawn. Each case begins with the first number that was refused.
 pub type BadWithdrawal =
   | no_such_candidate(Int)
   | already_won(Size)
@@ -43,6 +43,8 @@ pub type BadWithdrawal =
   // The second number is a loser that would be left with too few rivals, and so might be one of the
   // best after all.
   | needed_as_rival(Size, Size)
+  // Without it and those that were named before it, the winning places couldn't be filled.
+  | too_few_left(Size)
 
 pub BadWithdrawal is Shown {
   fn text(self) -> Text {
@@ -53,6 +55,9 @@ pub BadWithdrawal is Shown {
       :already_withdrawn(candidate) => "candidate {candidate} has already been withdrawn"
       :needed_as_rival(candidate, loser) => {
         "candidate {loser} lost to candidate {candidate}, and might deserve a place without it"
+      }
+      :too_few_left(candidate) => {
+        "withdrawing candidate {candidate} too would leave fewer candidates than winning places"
       }
     }
   }
@@ -137,47 +142,62 @@ pub fn Standings.survivors(self) -> List<Size> {
   survivors
 }
 
-// Takes a survivor out of the race. The standings then have to be settled again.
-pub fn Standings.withdraw(edit self, number: Int) fails BadWithdrawal {
+// Takes all of these survivors out of the race, or none of them. Each is checked as if those before
+// it were gone. The standings then have to be settled again.
+pub fn Standings.withdraw(edit self, numbers: [Int]) fails BadWithdrawal {
   claim if succeeds {
-    Size.of(number) is some(leaving)
-      and leaving < @verdicts.size
-      and (old @verdicts).get(leaving) == some(none)
-      and identical(self, Standings { ..old self, verdicts: @verdicts, withdrawn: @withdrawn })
-      and @verdicts == (old @verdicts).with_item_at(leaving, some(Verdict.lost))
-      and @withdrawn == old @withdrawn + [leaving]
+    identical(self, Standings { ..old self, verdicts: @verdicts, withdrawn: @withdrawn })
+      and is_followed_by(old @withdrawn, numbers, @withdrawn)
+      and are_marked_as_gone(old @verdicts, numbers, @verdicts)
   } else {
     identical(self, old self)
   }
 
-  claim if (old self).has_losing_place() { succeeds == (old self).can_withdraw(number) }
+  claim succeeds == (old self).can_withdraw_together(numbers)
 
-  if not 0 <= number < @verdicts.size { fail :no_such_candidate(number) }
-  candidate = Size(number)
-  if @withdrawn.has(candidate) { fail :already_withdrawn(candidate) }
-  if @verdicts[candidate] == Verdict.lost { fail :already_lost(candidate) }
+  var verdicts = copy @verdicts, gone = copy @withdrawn, rivals_left = List<Int>()
+  losing_places = @open_places(:lost)
+  for at, number in numbers {
+    if not 0 <= number < verdicts.size { fail :no_such_candidate(number) }
+    candidate = Size(number)
+    if gone.has(candidate) { fail :already_withdrawn(candidate) }
+    if verdicts[candidate] == Verdict.lost { fail :already_lost(candidate) }
+    if verdicts[candidate] == Verdict.won { fail :already_won(candidate) }
 
-  // Once the losing places are full, all the rest are winners.
-  if @verdicts[candidate] == Verdict.won or @open_places(:lost) == 0 {
-    fail :already_won(candidate)
+    // A loser can't be brought back, so it has to stay a loser among the candidates that are left.
+    // Its rivals are only counted once, since it may name thousands.
+    gone.push(candidate)
+    for index, made in @decisions {
+      if at == 0 {
+        rivals_left.push(made.rivals_besides(gone))
+      } else if made.has_ahead(candidate) {
+        rivals_left[index] -= 1
+      }
+
+      if rivals_left[index] < made.rivals_needed {
+        fail :needed_as_rival(candidate, made.candidate)
+      }
+    }
+
+    // Each one that goes takes a losing place, and once those are full, all the rest have to win.
+    if at == losing_places { fail :too_few_left(candidate) }
+    verdicts[candidate] = :lost
   }
 
-  // A loser can't be brought back, so it has to stay a loser among the candidates that are left.
-  gone = @withdrawn + [candidate]
-  for made in @decisions {
-    if not made.stands_without(gone) { fail :needed_as_rival(candidate, made.candidate) }
-  }
-
-  @verdicts[candidate] = :lost
-  @withdrawn.push(candidate)
+  @verdicts = verdicts
+  @withdrawn = gone
 }
 
-// Whether it still names enough rivals if these candidates are gone. A winner always does, since
+// How many of its rivals still count if these candidates are gone. For a winner they all do, since
 // it's the one that's ahead, and each rival that goes takes a losing place with it.
-fn Decision.stands_without(self, gone: [Size]) -> Bool {
-  claim result == @has_rivals_besides(gone)
+fn Decision.rivals_besides(self, gone: [Size]) -> Int {
+  @evidence.count(item => not gone.has(item.ahead))
+}
 
-  @evidence.count(item => not gone.has(item.ahead)) >= @rivals_needed
+// Whether its evidence puts this candidate ahead. It can search by halves, as that's in order.
+fn Decision.has_ahead(self, candidate: Size) -> Bool {
+  at = @evidence.partition_point(item => item.ahead < candidate)
+  at < @evidence.size and @evidence[at].ahead == candidate
 }
 
 // Makes every decision that the bounds allow. lead(a, b) is a's lead over b.
@@ -536,6 +556,39 @@ pub spec fn Standings.can_withdraw(self, number: Int) -> Bool {
     and every made in @decisions {
       made.verdict == :won or made.has_rivals_besides(@withdrawn + [candidate])
     }
+}
+
+// They're different survivors' numbers, the rest can fill the winning places, and each loser has
+// enough rivals without any of them.
+pub spec fn Standings.can_withdraw_together(self, numbers: [Int]) -> Bool {
+  (every at, number in numbers {
+    0 <= number < @verdicts.size and @verdicts[number] is none and not numbers[..at].has(number)
+  })
+    and @verdicts.size - tally(@verdicts, :lost) - numbers.size >= @places
+    and every made in @decisions {
+      made.verdict == :won
+        or made.evidence.count(
+          item => not @withdrawn.has(item.ahead) and not numbers.has(item.ahead)
+        ) >= made.rivals_needed
+    }
+}
+
+// Whether `after` is `before` and then these numbers, in their order.
+pub spec fn is_followed_by(before: [Size], numbers: [Int], after: [Size]) -> Bool {
+  after.size == before.size + numbers.size
+    and after[..before.size] == before
+    and every at, number in numbers { after[before.size + at] == number }
+}
+
+// Just these numbers' verdicts have changed, each from none to a losing place.
+spec fn are_marked_as_gone(before: [Verdict?], numbers: [Int], after: [Verdict?]) -> Bool {
+  after.size == before.size and every candidate, verdict in before {
+    if numbers.has(candidate) {
+      verdict is none and after[candidate] == Verdict.lost
+    } else {
+      after[candidate] == verdict
+    }
+  }
 }
 
 pub spec fn Decision.has_rivals_besides(self, gone: [Size]) -> Bool {

@@ -132,7 +132,7 @@ test "a winner is named by a loser that it made due, though the same bounds deci
 
 test "a withdrawal leaves one losing place fewer, and the same winning places" {
   var standings = settled(4, 2, [(0, 1)])
-  standings.withdraw(3)
+  standings.withdraw([3])
   expect standings.open_places(:won) == 2 and standings.open_places(:lost) == 1
   expect standings.survivors() == [0, 1, 2] and standings.decisions.is_empty()
 
@@ -143,14 +143,14 @@ test "a withdrawal leaves one losing place fewer, and the same winning places" {
 test "a withdrawn candidate isn't a rival, whether it's ahead or behind" {
   (places, pair) = each((Size(1), (Size(3), Size(0))), (Size(2), (Size(0), Size(3))))
   var standings = settled(4, places, [])
-  standings.withdraw(3)
+  standings.withdraw([3])
   standings.learn([pair])
   expect standings.decisions.is_empty()
 }
 
 test "a withdrawal that's refused says why, and changes nothing" {
   var standings = settled(5, 2, [(0, 1), (0, 2), (0, 3), (2, 1)])
-  standings.withdraw(4)
+  standings.withdraw([4])
   before = standings
   (number, reason, text) = each(
     (-1, BadWithdrawal.no_such_candidate(-1), "there's no candidate -1"),
@@ -166,7 +166,7 @@ test "a withdrawal that's refused says why, and changes nothing" {
   )
 
   var refusal: BadWithdrawal? = none
-  standings.withdraw(number) catch e { refusal = e }
+  standings.withdraw([number]) catch e { refusal = e }
   expect refusal == reason and "{reason}" == text and standings == before
 }
 
@@ -184,7 +184,7 @@ test "true bounds never lead to a wrong decision among those that aren't withdra
 
     var standings = settled(5, places, clear)
     for number in [first, (first + 1 + known % 4) % 5] {
-      standings.withdraw(number) catch _ { continue }
+      standings.withdraw([number]) catch _ { continue }
       standings.learn(clear)
     }
 
@@ -196,16 +196,16 @@ test "true bounds never lead to a wrong decision among those that aren't withdra
 
 test "a loser's rivals can be withdrawn while it has some to spare" {
   var standings = settled(5, 1, [(0, 4), (1, 4), (2, 4)])
-  standings.withdraw(2)
-  standings.withdraw(0)
-  expect standings.withdraw(1) fails :needed_as_rival(1, 4)
-  expect standings.withdraw(3) succeeds
+  standings.withdraw([2])
+  standings.withdraw([0])
+  expect standings.withdraw([1]) fails :needed_as_rival(1, 4)
+  expect standings.withdraw([3]) succeeds
 }
 
 test "the rivals that a winner was ahead of can all be withdrawn" {
   var standings = settled(4, 2, [(0, 1), (0, 2)])
-  standings.withdraw(1)
-  standings.withdraw(2)
+  standings.withdraw([1])
+  standings.withdraw([2])
   standings.learn([])
   expect standings.winners() == [0, 3]
 }
@@ -223,7 +223,7 @@ test "after a withdrawal, the decisions are those of a race that never had the c
   gone = Size(seat)
   clear = pairs.map(((a, b)) => (Size(a), Size(b)))
   var standings = settled(7, places, [])
-  standings.withdraw(gone)
+  standings.withdraw([gone])
   standings.learn(clear)
 
   others = clear.filter(((a, b)) => a != gone and b != gone)
@@ -248,6 +248,6 @@ test "after a withdrawal, the decisions are those of a race that never had the c
 
 test "the last losing place can only be taken once, even before the standings are settled again" {
   var standings = settled(2, 1, [])
-  standings.withdraw(0)
-  expect standings.withdraw(1) fails :already_won(1)
+  standings.withdraw([0])
+  expect standings.withdraw([1]) fails :too_few_left(1)
 }

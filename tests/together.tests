@@ -1,5 +1,5 @@
 // Withdraws several candidates together, as a caller would.
-import race { Budget, Outcome, Race, Rules, Trial }
+import race { BadWithdrawal, Budget, Outcome, Race, Rules, Trial }
 import random
 
 const names: List<Text> = ["a", "b", "c", "d"]
@@ -13,11 +13,6 @@ fn steady_race(rules: Rules, scores: [F64]) -> Race {
   var race = Race.new(names[..scores.size], rules)
   race.run(trial => scores[trial.candidate])
   race
-}
-
-// This is all that a caller can do so far.
-fn Race.withdraw_together(edit self, candidates: [Int]) {
-  for candidate in candidates { @withdraw(candidate) }
 }
 
 test "the margin can't give the place to one of those that have to go" {
@@ -68,6 +63,42 @@ test "if a loser needs the second as a rival, the first isn't withdrawn either" 
   expect race.outcome() == before
   expect race.withdraw(0) succeeds
 }
+
+test "the first refusal is the answer, and nobody is withdrawn" {
+  var race = Race.new(names[..3], with_trials(120))
+  expect race.withdraw_together([0, 1, 2]) fails :too_few_left(2)
+  expect race.withdraw_together([0, 0]) fails :already_withdrawn(0)
+  expect race.withdraw_together([0, 3]) fails :no_such_candidate(3)
+  expect race.withdraw_together([0, -1, 0]) fails :no_such_candidate(-1)
+  expect race.withdraw_together([0, 1, 2, 3]) fails :too_few_left(2)
+  expect race.withdraw_together([]) succeeds
+  expect race.state() == :running and race.outcome().unresolved == [0, 1, 2]
+  expect race.next_trial() == Trial { candidate: 0, case: 0 }
+}
+
+test "leaving too few is only the reason if there's no other" {
+  var race = steady_race(with_trials(45), [0.5, 0.5, 0.0])
+  expect race.withdraw_together([0, 1]) fails :needed_as_rival(1, 2)
+  expect race.withdraw_together([0, 2]) fails :already_lost(2)
+  expect race.withdraw_together([0, 0]) fails :already_withdrawn(0)
+}
+
+test "a winner counts among those that are left" {
+  var race = steady_race(Rules { ..with_trials(100), winners: 2 }, [1.0, 0.5, 0.5])
+  expect race.withdraw_together([1, 0]) fails :already_won(0)
+  expect race.withdraw_together([1, 2]) fails :too_few_left(2)
+  expect race.withdraw_together([1]) succeeds
+}
+
+test "naming nobody changes nothing, even in a decided race" {
+  var race = steady_race(with_trials(120), [1.0, 0.0])
+  before = race.outcome()
+  race.withdraw_together([])
+  expect before.state == :decided and race.outcome() == before
+}
+
+expect "{BadWithdrawal.too_few_left(2)}"
+  == "withdrawing candidate 2 too would leave fewer candidates than winning places"
 
 data Setup {
   seed: u32,
