@@ -1,3 +1,5 @@
+import random
+
 // Each pair (a, b) says that a is clearly ahead of b.
 fn Standings.learn(edit self, clear: [(Size, Size)]) {
   @settle((a, b) => {
@@ -250,4 +252,58 @@ test "the last losing place can only be taken once, even before the standings ar
   var standings = settled(2, 1, [])
   standings.withdraw([0])
   expect standings.withdraw([1]) fails :too_few_left(1)
+}
+
+test "losers don't count among those that are left, even if their bounds go in a circle" {
+  var standings = settled(5, 1, [(0, 1), (1, 2), (2, 0)])
+  expect standings.withdraw([3, 4]) fails :too_few_left(4)
+}
+
+// A seat, or a number on either side of them.
+type AnyNumber = Int where -1 <= it <= 7
+
+// The first reason to refuse a group, by README.md's rules.
+fn plain_refusal(standings: Standings, numbers: [Int]) -> BadWithdrawal? {
+  losers = standings.decisions.filter(made => made.verdict == :lost)
+  var gone = copy standings.withdrawn
+  for number in numbers {
+    if not 0 <= number < standings.verdicts.size { return :no_such_candidate(number) }
+    candidate = Size(number)
+    if gone.has(candidate) { return :already_withdrawn(candidate) }
+    if standings.winners().has(candidate) { return :already_won(candidate) }
+    if losers.any(loser => loser.candidate == candidate) { return :already_lost(candidate) }
+
+    gone.push(candidate)
+    for loser in losers {
+      rivals = loser.evidence.filter(item => not gone.has(item.ahead))
+      if rivals.size < loser.rivals_needed { return :needed_as_rival(candidate, loser.candidate) }
+    }
+
+    left = standings.verdicts.size - losers.size - gone.size
+    if left < standings.places { return :too_few_left(candidate) }
+  }
+
+  none
+}
+
+// The survivors and one more number are shuffled into groups, so later groups follow withdrawals.
+test "a group is refused for the first reason that applies to the first that can't go" (
+  pairs: List<(Seat, Seat)>,
+  stray: AnyNumber,
+  seed: u32,
+) {
+  start = settled(7, Size(each(1..=4)), pairs.map(((a, b)) => (Size(a), Size(b))))
+  var rng = random.new(seed)
+  for _ in 0..10 {
+    var standings = copy start, numbers: List<Int> = [stray]
+    numbers.extend(start.survivors())
+    rng.shuffle(edit numbers)
+    for group in numbers.chunks(rng.between(1, 7)) {
+      before = standings
+      var refusal: BadWithdrawal? = none
+      standings.withdraw(group) catch e { refusal = e }
+      expect refusal == plain_refusal(before, group)
+      expect refusal is none or standings == before
+    }
+  }
 }

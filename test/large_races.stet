@@ -27,6 +27,25 @@ fn withdraw_from_tie(candidates: Size) -> Outcome {
   race.outcome()
 }
 
+// Half of the candidates tie, and each of the rest names all of those as rivals. Withdrawing the
+// tied ones together has to take far less time than withdrawing them in turn, whatever the machine.
+fn check_withdrawing_together(candidates: Size) {
+  rules = Rules { worst_score: 0.0, best_score: 1.0, budget: Budget { trials: 30 * candidates } }
+  var together = Race.new(List.filled_by(candidates, n => "c{n}"), rules)
+  together.run(trial => F64(trial.candidate % 2))
+  var in_turn = copy together
+  group = together.outcome().unresolved[1..].reversed()
+
+  start = Clock.monotonic()
+  together.withdraw_together(group)
+  middle = Clock.monotonic()
+  for candidate in group { in_turn.withdraw(candidate) }
+  if middle - start > (Clock.monotonic() - middle) / 5 { panic("withdrawing together was slow") }
+  if together.state() != :decided or together.outcome() != in_turn.outcome() {
+    panic("withdrawing together gave another outcome")
+  }
+}
+
 fn main() {
   wide = hold(200, 10, 0.004)
   if wide.state != :decided or wide.winners.any(winner => winner.candidate < 190) {
@@ -57,4 +76,6 @@ fn main() {
   if emptied.winners.map(winner => winner.candidate) != [399] or emptied.withdrawn.size != 199 {
     panic("the last of the tie didn't win")
   }
+
+  check_withdrawing_together(1000)
 }

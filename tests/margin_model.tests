@@ -15,9 +15,11 @@ data Setup {
   margin_tenths: Int where 0 <= it <= 40,
 }
 
+fn Setup.places(self) -> Size { 1 + Int(@winners) % (@candidates - 1) }
+
 fn Setup.start(self, margin: F64, cases_at_once: Size) -> Race {
   (worst_score, best_score) = if @is_lowest_best { (F64(width), 0.0) } else { (0.0, F64(width)) }
-  winners = 1 + Int(@winners) % (@candidates - 1)
+  winners = @places()
   budget = Budget { trials: 9999, cases: 50 }
   rules = Rules { worst_score, best_score, budget, winners, cases_at_once, margin }
   Race.new(List.filled_by(@candidates, n => "c{n}"), rules)
@@ -41,7 +43,7 @@ fn Model.merit(self, candidate: Size) -> Int {
 // The leaders, and then the other survivors.
 fn Model.sides(self) -> (List<Size>, List<Size>) {
   outcome = @plain.outcome()
-  open = 1 + Int(@setup.winners) % (@setup.candidates - 1) - outcome.winners.size
+  open = @setup.places() - outcome.winners.size
   leaders = outcome.unresolved.filter(one => {
     outcome.unresolved.count(other => (@merit(other), one) > (@merit(one), other)) < open
   })
@@ -61,16 +63,23 @@ fn Model.try_margin(edit self) {
 }
 
 // Its race with no margin has no case waiting, so that makes just the usual decisions.
-fn Model.withdraw(edit self, candidate: Size) -> Bool {
+fn Model.withdraw(edit self, group: [Size]) -> Bool {
   outcome = @plain.outcome()
-  gone = outcome.withdrawn + [candidate]
-  if @settled_by is not none or not outcome.unresolved.has(candidate) { return false }
-  for loser in outcome.losers {
-    rivals = loser.evidence.map(evidence => evidence.ahead).filter(rival => not gone.has(rival))
-    if rivals.size < loser.rivals_needed { return false }
+  var gone = copy outcome.withdrawn, left = outcome.winners.size + outcome.unresolved.size
+  for candidate in group {
+    if @settled_by is not none or not outcome.unresolved.has(candidate) { return false }
+    if gone.has(candidate) { return false }
+    gone.push(candidate)
+    for loser in outcome.losers {
+      rivals = loser.evidence.map(evidence => evidence.ahead).filter(rival => not gone.has(rival))
+      if rivals.size < loser.rivals_needed { return false }
+    }
+
+    left -= 1
+    if left < @setup.places() { return false }
   }
 
-  @plain.withdraw(candidate)
+  @plain.withdraw_together(group)
   expect @plain.outcome().withdrawn == gone
   @try_margin()
   true
@@ -123,7 +132,7 @@ fn Model.expect_to_match(self, race: Race) {
 test "a race does as the model does, whenever its scores, margins and withdrawals come" (
   setup: Setup,
 ) {
-  withdrawal_chance = each(0.0, 0.03)
+  (withdrawal_chance, group_chance) = each((0.0, 0.0), (0.03, 0.0), (0.0, 0.1))
   margin = F64(setup.margin_tenths) / 10.0
   var race = setup.start(margin, setup.cases_at_once)
   var model = Model { setup, plain: setup.start(0.0, 1), margin }
@@ -150,10 +159,22 @@ test "a race does as the model does, whenever its scores, margins and withdrawal
 
     if rng.chance(withdrawal_chance) {
       candidate = Size(rng.below(setup.candidates + 1))
-      if model.withdraw(candidate) {
+      if model.withdraw([candidate]) {
         race.withdraw(candidate)
       } else {
         expect race.withdraw(candidate) fails _
+      }
+
+      model.catch_up(scored)
+      model.expect_to_match(race)
+    }
+
+    if rng.chance(group_chance) {
+      group = List.filled_by(rng.below(4), _ => Size(rng.below(setup.candidates + 1)))
+      if model.withdraw(group) {
+        race.withdraw_together(group)
+      } else {
+        expect race.withdraw_together(group) fails _
       }
 
       model.catch_up(scored)
