@@ -1,5 +1,6 @@
 // Starts again from an earlier race's scores, as a caller would.
 import race { Budget, Race, Rules, Trial }
+import random
 
 const names: List<Text> = ["a", "b", "c"]
 
@@ -55,4 +56,88 @@ test "only the rivals that a loser names count, and starting again then costs on
     withdrawn: a
     """
   expect fresh == [Trial { candidate: 2, case: 15 }]
+}
+
+// The last of these is no candidate's.
+type Number = Int where 0 <= it <= 3
+
+type Call =
+  | hand_out
+  | report(u8)
+  | report_out_of_range(u8)
+  | report_unasked(Number)
+  | run_for(u8)
+  | withdraw(List<Number>)
+  | set_margin(Bool)
+  | raise_budget(u8)
+
+data Stopped {}
+
+// A caller, with its own record of the trials that it was given and the scores that were taken.
+data Caller { seed: u32, race: Race, asked: List<Trial> = [], taken: Map<Trial, F64> = Map() }
+
+fn noisy(seed: u32, trial: Trial) -> F64 {
+  var level = random.stream(seed, trial.candidate)
+  var noise = random.stream(seed, 10 + trial.case * 3 + trial.candidate)
+  F64(level.below(3)) * 0.45 + noise.float() * 0.1
+}
+
+fn Caller.new(seed: u32) -> Caller {
+  Caller { seed, race: Race.new(names, Rules { ..with_trials(90), cases_at_once: 3 }) }
+}
+
+fn Caller.make(edit self, call: Call) {
+  match call {
+    :hand_out => {
+      while @race.next_trial() is some(trial) { @asked.push(trial) }
+    }
+    :report(pick) => {
+      trial = @asked.get(@asked.size - 1 - pick % 16) else return
+      if @taken.has(trial) {
+        expect @race.report(trial, 0.5) fails :already_scored(_)
+      } else {
+        @race.report(trial, noisy(@seed, trial))
+        @taken[trial] = noisy(@seed, trial)
+      }
+    }
+    :report_out_of_range(pick) => {
+      trial = @asked.get(@asked.size - 1 - pick % 16) else return
+      expect @race.report(trial, 2.0) fails :out_of_range(_, _)
+    }
+    :report_unasked(candidate) => {
+      case = @asked.count(trial => trial.candidate == candidate)
+      expect @race.report(Trial { candidate, case }, 0.5) fails :not_asked_for(_)
+    }
+    :run_for(count) => {
+      end = @taken.size + count
+      @race.run(trial => {
+        @asked.push_unique(trial)
+        if @taken.size == end { fail Stopped {} }
+        @taken[trial] = noisy(@seed, trial)
+        noisy(@seed, trial)
+      }) catch Stopped(_) {}
+    }
+    :withdraw(group) => @race.withdraw_together(group) catch _ {}
+    :set_margin(is_wide) => @race.set_margin(if is_wide { 0.9 } else { 0.0 })
+    :raise_budget(extra) => @race.raise_budget(Budget { trials: 90 + Int(extra) }) catch _ {}
+  }
+}
+
+test "whatever a race went through, starting again runs just the trials that it took no score for" (
+  seed: u32,
+  calls: List<Call>,
+) {
+  var caller = Caller.new(seed)
+  for call in calls { caller.make(call) }
+
+  var afresh = Race.new(names, with_trials(200)), needed = List<Trial>()
+  afresh.withdraw(0)
+  afresh.run(trial => {
+    needed.push(trial)
+    noisy(seed, trial)
+  })
+
+  (again, fresh) = start_again(caller.race, with_trials(200), trial => noisy(seed, trial))
+  expect again.outcome() == afresh.outcome()
+  expect fresh == needed.filter(trial => not caller.taken.has(trial))
 }
