@@ -1,7 +1,7 @@
 # Notes
 
 ## Open questions
-1. Is it right to refuse to withdraw a candidate that a loser still needs as a rival? Say that c lost to a alone, and b is unresolved. Without a, b would win, though nothing shows that it's better than c. That breaks rules 1 and 10, and bringing c back breaks rules 3 and 4. So the withdrawal is refused, by rule 13, and I have to race on or start again. Only the rivals that the loser names are counted, though with several places a chain of other bounds could sometimes show that it's still a loser.
+None.
 
 ## Rules that must always hold
 1. The chance that a race shows any wrong bound, or names any wrong winner or loser that isn't marked as within the margin, is within the risk that I stated, however often I look. Winners and losers are judged among the candidates that I haven't withdrawn.
@@ -19,6 +19,7 @@
 13. Each loser names at least as many rivals as it needed, not counting those that I've withdrawn. A withdrawal that would leave it with fewer is refused.
 14. Those that I withdraw together all go, or nothing changes. A withdrawal that's refused, of one or of several, says why.
 15. If I withdraw nobody, the rules for withdrawing have no effect on any trial, bound, decision or report.
+16. A race gives back exactly the scores that it took from me, and never one that I didn't report.
 
 ## Other rules
 - The best candidates are those with the best mean score over the source that the cases are drawn from. The winners aren't ranked among themselves.
@@ -33,7 +34,7 @@
 - `run` finishes pending trials earliest case first, and skips any that an earlier case makes needless. Those stay charged.
 - A loser names the winners that were accepted before it was dropped, in the order of their acceptance. One that's accepted after it isn't named, even on the same case. A report gives each a line after that loser's bounds.
 - A winner that's accepted early gets no new trials either.
-- A score that comes after its candidate was accepted, dropped or withdrawn is checked as usual, taken, and has no effect.
+- A score that comes after its candidate was accepted, dropped or withdrawn is checked as usual and taken. I can read it back, but it has no other effect.
 - A withdrawn candidate's trials stay charged, and are no longer pending.
 - Once all those that I named have gone, the usual decisions and then the margin are tried on the cases compared so far. Only then are the cases that were waiting for them compared, in order.
 - A loser can't take a winning place, so it doesn't count among the candidates that a withdrawal would leave.

@@ -100,6 +100,12 @@ pub fn Ledger.record(edit self, trial: Trial, score: F64) fails Refusal {
   @scores[trial.candidate][trial.case] = score
 }
 
+// The score that was recorded for a trial, if there is one.
+pub fn Ledger.recorded(self, trial: Trial) -> F64? {
+  row = try @scores.get(trial.candidate)
+  try row.get(trial.case)
+}
+
 // Each runner's score on a case, or none unless they have all completed it.
 pub fn Ledger.scores_on(self, runners: [Size], case: Size) -> List<F64>? {
   proved require @has_all(runners)

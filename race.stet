@@ -124,6 +124,10 @@ pub type Race {
       }
     }
   }
+  // No score is made up. Only `report` adds one, and `run` does so through it.
+  claim every pub method except [report, run] {
+    every trial: Trial { identical(@score(trial), (old self).score(trial)) }
+  }
   // No decision is taken back, and no trial is forgotten.
   claim every pub method {
     standings.is_start_of(old @standings.decisions, @standings.decisions) and every trial: Trial {
@@ -163,6 +167,10 @@ pub fn Race.new(names: [Text], rules: Rules) -> Race fails BadRules {
       and result.standings.withdrawn.is_empty()
       and result.standings.has_losing_place()
       and result.is_up_to_date()
+  }
+
+  claim if succeeds {
+    every trial: Trial { result.score(trial) is none }
   }
 
   rules.check(names)
@@ -212,7 +220,7 @@ pub fn Race.next_trial(edit self) -> Trial? {
 }
 
 // Takes the score of a trial that was handed out. Scores may come in any order. One that comes
-// after its candidate was accepted, dropped or withdrawn is taken, but has no effect.
+// after its candidate was accepted, dropped or withdrawn is taken, but decides nothing.
 pub fn Race.report(edit self, trial: Trial, score: F64) fails Refusal {
   spec worst = (old @rules).worst_score
   spec best = (old @rules).best_score
@@ -226,10 +234,27 @@ pub fn Race.report(edit self, trial: Trial, score: F64) fails Refusal {
   claim if succeeds { identical(@ledger.score(trial.candidate, trial.case), score) }
   claim (fails :out_of_range(_, _)) == not is_in_range
   claim (fails :already_scored(_)) == (is_in_range and (old @ledger).is_scored(trial))
+  claim every other: Trial {
+    identical(
+      @score(other),
+      if succeeds and other == trial { some(score) } else { (old self).score(other) },
+    )
+  }
 
   if not @rules.allows(score) { fail :out_of_range(trial, score) }
   @ledger.record(trial, score)
   @catch_up()
+}
+
+// The score that the race took for a trial, whatever has become of its candidate since. It's none
+// if the race took no score for it, or has no such candidate or case.
+pub fn Race.score(self, trial: Trial) -> F64? {
+  claim never panics
+  claim terminates
+  claim (result is not none) == @ledger.is_scored(trial)
+  claim if result is some(score) { identical(score, @ledger.score(trial.candidate, trial.case)) }
+
+  @ledger.recorded(trial)
 }
 
 // The trials that were handed out and whose scores the race still needs, earliest case first. A
@@ -515,6 +540,7 @@ fn Race.needed_trial(edit self) -> Trial? {
   claim identical(self, Race { ..old self, ledger: @ledger })
     and @ledger.budget == old @ledger.budget
   claim @is_up_to_date() == (old self).is_up_to_date()
+  claim every trial: Trial { identical(@score(trial), (old self).score(trial)) }
   claim every trial: Trial {
     if (old @ledger).was_asked(trial) {
       @ledger.was_asked(trial)

@@ -1,4 +1,4 @@
-// Starts again from an earlier race's scores, as a caller would.
+// Reads a race's scores back, and starts again from them, as a caller would.
 import race { Budget, Race, Rules, Trial }
 import random
 
@@ -8,12 +8,38 @@ fn with_trials(trials: Size) -> Rules {
   Rules { worst_score: 0.0, best_score: 1.0, budget: Budget { trials } }
 }
 
+test "a race gives back a score that it took, and none for any other trial" {
+  var race = Race.new(names, with_trials(120))
+  a = Trial { candidate: 0, case: 0 }
+  b = Trial { candidate: 1, case: 0 }
+  c = Trial { candidate: 2, case: 0 }
+  for trial in [a, b, c] { expect race.next_trial() == trial }
+
+  race.report(a, 0.25)
+  expect race.report(a, 0.75) fails :already_scored(_)
+  expect race.report(b, 2.0) fails :out_of_range(_, _)
+  race.withdraw(2)
+  race.report(c, 0.0)
+  expect race.score(a) == 0.25 and race.score(b) is none and race.score(c) == 0.0
+  expect race.score(Trial { candidate: 0, case: 1 }) is none
+  expect race.score(Trial { candidate: 3, case: 0 }) is none
+  expect race.score(Trial { candidate: Size.largest(), case: Size.largest() }) is none
+}
+
+test "a score comes back as it was given, whichever way the range runs" {
+  var race = Race.new(names, Rules { ..with_trials(120), worst_score: 10.0, best_score: -3.0 })
+  score = each(-0.0, 0.1, 5e-324, -3.0, 10.0)
+  trial = race.next_trial() else panic("a new race has a trial")
+  race.report(trial, score)
+  expect race.score(trial).map(kept => kept.bits()) == score.bits()
+}
+
 // Holds a new race without a. Returns it, with the trials that had to be run for it.
-fn start_again(_first: Race, rules: Rules, measure: fn(Trial) -> F64) -> (Race, List<Trial>) {
+fn start_again(first: Race, rules: Rules, measure: fn(Trial) -> F64) -> (Race, List<Trial>) {
   var again = Race.new(names, rules), fresh = List<Trial>()
   again.withdraw(0)
   again.run(trial => {
-    // The first race won't give its score back.
+    if first.score(trial) is some(score) { return score }
     fresh.push(trial)
     measure(trial)
   })
@@ -27,6 +53,8 @@ test "after a refused withdrawal, a new race finds the best of the rest from the
   var first = Race.new(names, with_trials(180))
   first.run(trial => swinging(trial))
   expect first.withdraw(0) fails :needed_as_rival(0, 2)
+  expect first.score(Trial { candidate: 2, case: 43 }) == 0.54
+  expect first.score(Trial { candidate: 2, case: 44 }) is none
 
   (again, fresh) = start_again(first, with_trials(10_000), trial => swinging(trial))
   outcome = again.outcome()
@@ -120,6 +148,22 @@ fn Caller.make(edit self, call: Call) {
     :withdraw(group) => @race.withdraw_together(group) catch _ {}
     :set_margin(is_wide) => @race.set_margin(if is_wide { 0.9 } else { 0.0 })
     :raise_budget(extra) => @race.raise_budget(Budget { trials: 90 + Int(extra) }) catch _ {}
+  }
+}
+
+test "after each call, a race gives back just the scores that it took" (
+  seed: u32,
+  calls: List<Call>,
+) {
+  var caller = Caller.new(seed)
+  for call in calls {
+    caller.make(call)
+    for candidate in 0..=names.size {
+      for case in 0..=caller.asked.size {
+        trial = Trial { candidate, case }
+        expect caller.race.score(trial) == caller.taken.get(trial)
+      }
+    }
   }
 }
 
