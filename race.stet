@@ -368,8 +368,7 @@ pub fn Race.withdraw_together(edit self, candidates: [Int]) fails BadWithdrawal 
   claim terminates
   claim succeeds == (old @standings).can_withdraw_together(candidates)
   claim if succeeds and not candidates.is_empty() {
-    standings.is_followed_by(old @standings.withdrawn, candidates, @standings.withdrawn)
-      and @is_up_to_date()
+    @standings.withdrawn == old @standings.withdrawn + candidates and @is_up_to_date()
   } else {
     identical(self, old self)
   }

@@ -147,7 +147,7 @@ pub fn Standings.survivors(self) -> List<Size> {
 pub fn Standings.withdraw(edit self, numbers: [Int]) fails BadWithdrawal {
   claim if succeeds {
     identical(self, Standings { ..old self, verdicts: @verdicts, withdrawn: @withdrawn })
-      and is_followed_by(old @withdrawn, numbers, @withdrawn)
+      and @withdrawn == old @withdrawn + numbers
       and are_marked_as_gone(old @verdicts, numbers, @verdicts)
   } else {
     identical(self, old self)
@@ -158,6 +158,24 @@ pub fn Standings.withdraw(edit self, numbers: [Int]) fails BadWithdrawal {
   var verdicts = copy @verdicts, gone = copy @withdrawn, rivals_left = List<Int>()
   losing_places = @open_places(:lost)
   for at, number in numbers {
+    invariant gone == @withdrawn + numbers[..at]
+    invariant are_marked_as_gone(@verdicts, numbers[..at], verdicts)
+    invariant every i in 0..at {
+      0 <= numbers[i] < verdicts.size and not numbers[..i].has(numbers[i])
+    }
+
+    invariant at <= losing_places
+    invariant tally(verdicts, :won) == tally(@verdicts, :won)
+    invariant tally(verdicts, :lost) == tally(@verdicts, :lost) + at
+    invariant every candidate in 0..verdicts.size {
+      gone.count(other => other == candidate)
+        == @withdrawn.count(other => other == candidate) + Int(numbers[..at].has(candidate))
+    }
+
+    invariant every made in @decisions { made.has_rivals_besides(gone) }
+    invariant rivals_left.size == if at == 0 { 0 } else { @decisions.size }
+    invariant every index, left in rivals_left { left == @decisions[index].count_rivals(gone) }
+
     if not 0 <= number < verdicts.size { fail :no_such_candidate(number) }
     candidate = Size(number)
     if gone.has(candidate) { fail :already_withdrawn(candidate) }
@@ -166,8 +184,17 @@ pub fn Standings.withdraw(edit self, numbers: [Int]) fails BadWithdrawal {
 
     // A loser can't be brought back, so it has to stay a loser among the candidates that are left.
     // Its rivals are only counted once, since it may name thousands.
+    spec earlier = gone
     gone.push(candidate)
     for index, made in @decisions {
+      invariant rivals_left.size == if at == 0 { index } else { @decisions.size }
+      invariant every i, left in rivals_left {
+        left == @decisions[i].count_rivals(if i < index { gone } else { earlier })
+      }
+
+      invariant every i in 0..index { @decisions[i].has_rivals_besides(gone) }
+
+      proof one_more_goes(made, verdicts.size, earlier, candidate)
       if at == 0 {
         rivals_left.push(made.rivals_besides(gone))
       } else if made.has_ahead(candidate) {
@@ -175,6 +202,8 @@ pub fn Standings.withdraw(edit self, numbers: [Int]) fails BadWithdrawal {
       }
 
       if rivals_left[index] < made.rivals_needed {
+        prove made.verdict == :lost
+        proof rivals_only_dwindle(made.evidence, gone, @withdrawn + numbers)
         fail :needed_as_rival(candidate, made.candidate)
       }
     }
@@ -191,11 +220,19 @@ pub fn Standings.withdraw(edit self, numbers: [Int]) fails BadWithdrawal {
 // How many of its rivals still count if these candidates are gone. For a winner they all do, since
 // it's the one that's ahead, and each rival that goes takes a losing place with it.
 fn Decision.rivals_besides(self, gone: [Size]) -> Int {
+  claim result == @count_rivals(gone)
+
   @evidence.count(item => not gone.has(item.ahead))
 }
 
 // Whether its evidence puts this candidate ahead. It can search by halves, as that's in order.
 fn Decision.has_ahead(self, candidate: Size) -> Bool {
+  proved require every j in 0..@evidence.size {
+    every i in 0..j { @evidence[i].ahead <= @evidence[j].ahead }
+  }
+
+  claim result == any item in @evidence { item.ahead == candidate }
+
   at = @evidence.partition_point(item => item.ahead < candidate)
   at < @evidence.size and @evidence[at].ahead == candidate
 }
@@ -566,18 +603,8 @@ pub spec fn Standings.can_withdraw_together(self, numbers: [Int]) -> Bool {
   })
     and @verdicts.size - tally(@verdicts, :lost) - numbers.size >= @places
     and every made in @decisions {
-      made.verdict == :won
-        or made.evidence.count(
-          item => not @withdrawn.has(item.ahead) and not numbers.has(item.ahead)
-        ) >= made.rivals_needed
+      made.verdict == :won or made.has_rivals_besides(@withdrawn + numbers)
     }
-}
-
-// Whether `after` is `before` and then these numbers, in their order.
-pub spec fn is_followed_by(before: [Size], numbers: [Int], after: [Size]) -> Bool {
-  after.size == before.size + numbers.size
-    and after[..before.size] == before
-    and every at, number in numbers { after[before.size + at] == number }
 }
 
 // Just these numbers' verdicts have changed, each from none to a losing place.
@@ -591,8 +618,12 @@ spec fn are_marked_as_gone(before: [Verdict?], numbers: [Int], after: [Verdict?]
   }
 }
 
-pub spec fn Decision.has_rivals_besides(self, gone: [Size]) -> Bool {
-  @evidence.count(item => not gone.has(item.ahead)) >= @rivals_needed
+pub spec fn Decision.has_rivals_besides(self, gone: [Int]) -> Bool {
+  @count_rivals(gone) >= @rivals_needed
+}
+
+spec fn Decision.count_rivals(self, gone: [Int]) -> Int {
+  @evidence.count(item => not gone.has(item.ahead))
 }
 
 // They're different survivors, in order, and there's one for each winning place that's open.

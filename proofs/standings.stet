@@ -74,6 +74,37 @@ pub proof fn true_bounds_make_right_decisions(standings: Standings, truth: [Verd
   claim are_right(standings.decisions, truth)
 }
 
+// A loser names a rival only once, so it has one fewer if that one goes.
+proof fn one_more_goes(made: Decision, candidates: Int, gone: [Int], leaving: Int) {
+  spec is_named = any item in made.evidence { item.ahead == leaving }
+
+  require made.is_supported(candidates), made.candidate != leaving, not gone.has(leaving)
+
+  claim made.count_rivals(gone + [leaving]) == made.count_rivals(gone) - Int(is_named)
+
+  if made.evidence.find_where(item => item.ahead == leaving) is some(at) {
+    count_differs_at(
+      made.evidence,
+      at,
+      item => not (gone + [leaving]).has(item.ahead),
+      item => not gone.has(item.ahead),
+    )
+  } else {
+    count_same(
+      made.evidence,
+      item => not (gone + [leaving]).has(item.ahead),
+      item => not gone.has(item.ahead),
+    )
+  }
+}
+
+proof fn rivals_only_dwindle(evidence: [Evidence], gone: [Int], more: [Int]) {
+  require every candidate in gone { more.has(candidate) }
+
+  claim evidence.count(item => not more.has(item.ahead))
+    <= evidence.count(item => not gone.has(item.ahead))
+}
+
 // Leaving some candidates out of a list shortens it by just their number.
 proof fn the_rest_are_counted(all: [Size], left_out: [Size]) {
   require is_ascending(all), is_ascending(left_out), every one in left_out { all.has(one) }
