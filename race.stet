@@ -345,7 +345,7 @@ pub fn Race.withdraw(edit self, candidate: Int) fails BadWithdrawal {
   claim never panics except [Race.settle]
   claim terminates
   claim if (old @standings).has_losing_place() {
-    succeeds == (old @standings).can_withdraw(candidate)
+    succeeds == (old @standings).can_withdraw(candidate) and not (fails :too_few_left(_))
   }
 
   claim if succeeds {
@@ -367,6 +367,10 @@ pub fn Race.withdraw_together(edit self, candidates: [Int]) fails BadWithdrawal 
   claim never panics except [Race.settle]
   claim terminates
   claim succeeds == (old @standings).can_withdraw_together(candidates)
+  claim if (old @standings).has_losing_place() and candidates.size == 1 {
+    never (fails :too_few_left(_))
+  }
+
   claim if succeeds and not candidates.is_empty() {
     @standings.withdrawn == old @standings.withdrawn + candidates and @is_up_to_date()
   } else {

@@ -154,6 +154,7 @@ pub fn Standings.withdraw(edit self, numbers: [Int]) fails BadWithdrawal {
   }
 
   claim succeeds == (old self).can_withdraw_together(numbers)
+  claim if (old self).has_losing_place() and numbers.size == 1 { never (fails :too_few_left(_)) }
 
   var verdicts = copy @verdicts, gone = copy @withdrawn, rivals_left = List<Int>()
   losing_places = @open_places(:lost)
