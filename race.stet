@@ -441,6 +441,9 @@ pub fn Race.outcome(self) -> Outcome {
   claim every made in result.losers {
     made.earlier_winners.size <= result.winners.size
       and every at, winner in made.earlier_winners { winner == result.winners[at].candidate }
+  } by {
+    // Without this, the proof is only found on some runs.
+    standings.earlier_winners_come_first(@standings)
   }
 
   claim every made in result.winners { made.earlier_winners.is_empty() }

@@ -464,6 +464,11 @@ fn Standings.try_to_decide(
   earlier_winners = if verdict == :lost { @winners() } else { [] }
   @verdicts[candidate] = verdict
   @decisions.push(Decision { candidate, verdict, rivals_needed, evidence, earlier_winners })
+
+  // This makes the proof quicker and steadier.
+  prove every item in @decisions[old @decisions.size].evidence {
+    identical(item.lead, lead(item.ahead, item.behind))
+  }
 }
 
 // The candidates that have won so far, in the order of their acceptance.

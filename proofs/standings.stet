@@ -74,6 +74,20 @@ pub proof fn true_bounds_make_right_decisions(standings: Standings, truth: [Verd
   claim are_right(standings.decisions, truth)
 }
 
+// Decisions are only added at the end, so the winners before any of them begin the whole list.
+pub proof fn earlier_winners_come_first(standings: Standings) {
+  spec decisions = standings.decisions
+  spec winners = decisions.filter(made => made.verdict == :won)
+
+  claim every at, made in decisions {
+    made.earlier_winners.size <= winners.size
+      and every i, winner in made.earlier_winners { winner == winners[i].candidate }
+  } by {
+    prove identical(decisions[..at] + decisions[at..], decisions)
+    filter_join(decisions[..at], decisions[at..], each => each.verdict == :won)
+  }
+}
+
 // A loser names a rival only once, so it has one fewer if that one goes.
 proof fn one_more_goes(made: Decision, candidates: Int, gone: [Int], leaving: Int) {
   spec is_named = any item in made.evidence { item.ahead == leaving }
