@@ -84,7 +84,6 @@ pub proof fn earlier_winners_come_first(standings: Standings) {
       and every i, winner in made.earlier_winners { winner == winners[i].candidate }
   } by {
     prove identical(decisions[..at] + decisions[at..], decisions)
-    filter_join(decisions[..at], decisions[at..], each => each.verdict == :won)
   }
 }
 
@@ -95,21 +94,6 @@ proof fn one_more_goes(made: Decision, candidates: Int, gone: [Int], leaving: In
   require made.is_supported(candidates), made.candidate != leaving, not gone.has(leaving)
 
   claim made.count_rivals(gone + [leaving]) == made.count_rivals(gone) - Int(is_named)
-
-  if made.evidence.find_where(item => item.ahead == leaving) is some(at) {
-    count_differs_at(
-      made.evidence,
-      at,
-      item => not (gone + [leaving]).has(item.ahead),
-      item => not gone.has(item.ahead),
-    )
-  } else {
-    count_same(
-      made.evidence,
-      item => not (gone + [leaving]).has(item.ahead),
-      item => not gone.has(item.ahead),
-    )
-  }
 }
 
 proof fn rivals_only_dwindle(evidence: [Evidence], gone: [Int], more: [Int]) {
