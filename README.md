@@ -47,6 +47,7 @@ demo/main.stet is a longer example, which picks the best two of six bin-packing 
 | `run(measure)` | Runs one trial at a time until the race ends. If `measure` fails, call it again to carry on |
 | `next_trial()` | Hands out a trial for you to run, or none if the race has ended or is waiting for scores |
 | `report(trial, score)` | Takes a score. Scores may come back in any order |
+| `score(trial)` | Gives back the score that the race took for a trial, at any time and whatever became of its candidate. It's none if the race took none, or has no such candidate or case |
 | `pending()` | Lists the trials whose scores are still needed, earliest case first |
 | `state()` | Returns `:running`, `:decided`, `:out_of_trials` or `:out_of_cases` |
 | `outcome()` | Lists the `winners`, the `losers`, the `withdrawn` and the `unresolved`, at any time. Each winner and loser has its `evidence`, and each loser has its `earlier_winners`. It also gives the `leaders` and their `gap`, or the `margin` that settled the race |
@@ -54,13 +55,14 @@ demo/main.stet is a longer example, which picks the best two of six bin-packing 
 | `raise_budget(budget)` | Lets an unresolved race go on. If you don't give `cases`, it keeps its limit on them. You can raise that limit, but not lift it |
 | `set_margin(margin)` | Replaces the margin, and tries it at once, even if the budget has run out or scores are pending. A bad one fails with `BadRules.margin` |
 | `withdraw(candidate)` | Takes an unresolved candidate out of the race, even if the budget has run out or its scores are pending. A refusal is a `BadWithdrawal`, which says why |
+| `withdraw_together(candidates)` | Withdraws all of a list, or none of them, and decides nothing until they've all gone |
 
 For parallel workers, call `next_trial` whenever one is free, and `report` whenever one finishes, until `state()` isn't `:running`.
 
 **The confidence depends on you in four ways.**
 - The cases have to be independent draws from the workload that you care about. Use a case's number as a seed, or as a position in a list that you've shuffled. Don't cycle through a short list: set `budget.cases` to its size.
 - Every trial needs a score. If a worker was lost, run its trial again. If the candidate itself crashed or timed out, report the score that this deserves, such as the worst. If you can't use it at all, withdraw it.
-- Each candidate has to stay the same throughout. If one breaks for good partway, don't give it the worst score from then on: those that it has beaten stay dropped, so a worse one could win. Withdraw it, or begin a new race if that's refused.
+- Each candidate has to stay the same throughout. If one breaks for good partway, don't give it the worst score from then on: those that it has beaten stay dropped, so a worse one could win. Withdraw it, or start again if that's refused.
 - The range has to be declared beforehand. Keep it narrow, since the cases that it takes grow with the range divided by the lead.
 
 ## How it decides
@@ -94,7 +96,7 @@ lost within the margin: a
 ```
 At your confidence, no loser's true mean is then better than any winner's by more than that margin, and the decisions that aren't marked are exactly right.
 
-### Withdrawing a candidate
+### Withdrawing candidates
 After `withdraw`, the race is for the best of your other candidates, with the same winning places and one losing place fewer. The decisions above and then the margin are tried at once, and then the cases that were only waiting for that candidate are compared. Its trials stay charged, and the bounds don't get tighter. The outcome lists the `withdrawn` in the order of their withdrawal:
 ```
 Decided after 30 trials.
@@ -104,21 +106,33 @@ lost: b
   a beats b by 0.0619 to 1.00, from 9 cases
 withdrawn: c
 ```
+**If several have to go, use `withdraw_together`.** If you withdraw them one at a time, the first withdrawal can make the second a winner, and then it can't be withdrawn. `race.withdraw_together([0, 1])` checks each in your order, as if those before it were gone and nothing had been decided since. The first refusal is the answer, and then nobody is withdrawn. Otherwise they're listed in your order, and the decisions, the margin and the waiting cases are tried once they've all gone. Naming nobody changes nothing, even in a decided race.
+
 | `BadWithdrawal` | When |
 |-|-|
 | `:no_such_candidate(number)` | The number is no candidate's |
-| `:already_won(candidate)`, `:already_lost(candidate)`, `:already_withdrawn(candidate)` | It isn't unresolved |
+| `:already_won(candidate)`, `:already_lost(candidate)`, `:already_withdrawn(candidate)` | It isn't unresolved, or you've named it twice |
 | `:needed_as_rival(candidate, loser)` | That loser would be left with fewer rivals than it needed, not counting any that are withdrawn |
+| `:too_few_left(candidate)` | It passes the checks above, but would leave fewer candidates than winning places, not counting losers. This only happens with several together |
 
-**You can't withdraw a candidate that a loser still needs as a rival.** If c lost to a alone, then without a it might be the best of the rest, and a decision is never taken back. To find the best of the rest, begin a new race with the same list, and withdraw that candidate before its first trial. If you've kept your scores, you can report them again for the same cases, and run only the trials that are new.
+**You can't withdraw a candidate that a loser still needs as a rival.** If c lost to a alone, then without a it might be the best of the rest, and a decision is never taken back. Only the rivals that a loser names count, even where other bounds would show that it's still a loser, as they can with one place too. Racing on won't find the best of the rest, so start again.
+
+### Starting again from your scores
+Begin a new race with the same list of candidates and the same cases. Before its first trial, withdraw those that have to go, including any that you'd withdrawn from the old race. Then take each score from the old race where it has one. Here `first` has refused to withdraw candidate 0:
+```stet
+var again = Race.new(first.outcome().names, Rules { ..rules, budget: Budget { trials: 10_000 } })
+again.withdraw_together(first.outcome().withdrawn + [0])
+again.run(trial => first.score(trial) else measure(trial))
+```
+The new race has to ask for each trial first, by `run` or `next_trial`, or `report` refuses its score. It charges each trial as usual, even one whose score is old, so its budget has to cover those too. If your cases can run out, give it `cases` again.
 
 ### What it costs
-With n candidates, a race holds about 140 n² + 1,100 n bytes, plus its evidence, each loser's earlier winners, and about 9 bytes for each trial. Its own work came to 0.1 to 0.2 ms a trial with 1,000 candidates, and under 1 µs with two. `pending` looks at every case that's under way, so with a large `cases_at_once`, check `state` after each score instead. Do that in a wide race too, since `outcome` ranks the survivors and compares each leader with each of the rest. With 1,000 survivors, that took 0.7 ms for one place and 7 ms for 500. Withdrawing one of 1,000 candidates took 8 to 20 ms.
+With n candidates, a race holds about 140 n² + 1,100 n bytes, plus its evidence, each loser's earlier winners, and about 9 bytes for each trial. Its own work came to 0.1 to 0.2 ms a trial with 1,000 candidates, and under 1 µs with two. `pending` looks at every case that's under way, so with a large `cases_at_once`, check `state` after each score instead. Do that in a wide race too, since `outcome` ranks the survivors and compares each leader with each of the rest. With 1,000 survivors, that took 0.7 ms for one place and 7 ms for 500. Withdrawing one of 1,000 candidates took 8 to 20 ms, and withdrawing 1,000 of 2,000 together took under 0.1 s.
 
 ## What's proved
 These hold for any number of candidates, any rules and any order of calls. They rely on what Stet's own libraries claim, some of which is assumed.
 
-They go by the scores that the race holds. It's proved to keep each score that it takes from you, but that it never fills in a missing one is only tested.
+They go by the scores that the race holds. It's proved to keep each score that it takes from you, and that no call but `run` fills in one that you didn't report. That `run` adds only those that your `measure` gave is only tested.
 
 **Bounds**
 - Every bound that a race cites, or that `lead` gives, is just what the formula in floor.stet gives for the two candidates' reported scores, at an even share of the risk that you stated. That the formula holds at that risk is only tested.
@@ -142,9 +156,10 @@ They go by the scores that the race holds. It's proved to keep each score that i
 - If the outcome gives a gap, `set_margin` takes it. That or any larger margin that it takes decides the race for just those leaders, and a smaller one decides nobody. The rounding of the gap in a printed report is only tested.
 
 **Withdrawals**
-- `withdraw` takes a number exactly if it's an unresolved candidate's, and every loser would still name as many rivals as it needed, not counting the withdrawn. One that's refused changes nothing. Which reason it gives is only tested.
-- It adds that candidate to the end of `withdrawn`, which no other call changes. It leaves the trials, their scores and the budget as they were, and leaves no case waiting that all the survivors have completed.
-- A withdrawn candidate gets no new trials, has none pending, never wins and is never a leader. No later decision cites a bound on it, and the gap leaves it out.
+- `withdraw` takes a number exactly if it's an unresolved candidate's, and every loser would still name as many rivals as it needed, not counting the withdrawn. One that's refused changes nothing. It's never refused as `:too_few_left`.
+- `withdraw_together` takes a list exactly if its numbers are different unresolved candidates', enough that haven't lost are left for the winning places, and every loser would still name as many rivals as it needed without any of them. A list that's refused, or empty, changes nothing. Which of the reasons it or `withdraw` gives is only tested.
+- Each call adds all those that you named to the end of `withdrawn`, in your order, and no other call changes that list. It leaves the trials, their scores and the budget as they were, and leaves no case waiting that all the survivors have completed.
+- A withdrawn candidate gets no new trials, has none pending, never wins and is never a leader. No decision that its withdrawal leads to, or any later one, cites a bound on it, and the gap leaves it out.
 
 **Trials and scores**
 - `next_trial` gives no trial to a candidate that was dropped or accepted, and never gives the same one twice. It keeps to `cases_at_once`, and to the last limits on trials and on cases that you gave and the race accepted. It gives each survivor a case before it gives any of them the next, and gives nothing unless the race is `:running`.
@@ -152,11 +167,12 @@ They go by the scores that the race holds. It's proved to keep each score that i
 - `pending` lists just the survivors' trials that were handed out and have no score, earliest case first. A race is `:running` while it lists any, and a running race always has one of those or a trial to give. That it lists no trial twice is only tested.
 - Each trial that `run` picks is a survivor's, has no score, and is on the next case to be compared. If `run` returns without failing, the race has ended.
 - A score is taken exactly if it's in range, was asked for and isn't a repeat, and is then kept as it was given. One that's refused changes nothing, and the refusal says if it was out of range or a repeat.
+- `score` gives none for every trial of a new race. Once `report` takes a score, `score` gives just that for the trial from then on, and what it gives for the others stays the same. No other call changes what it gives, except that `run` adds scores.
 - `Race.new` succeeds exactly if the names all differ, `winners` is from 1 to their number, `confidence` is above 0 and below 1, `cases_at_once` is at least 1, the range's width is finite and at least about 2.2e-308, and the margin is one that `set_margin` would take.
 
 **Panics and endless loops**
-- `next_trial`, `pending`, `state`, `outcome`, `raise_budget`, `set_margin` and a valid call of `lead` always end, and never panic.
-- `Race.new`, `report` and `withdraw` always end. They can't panic, unless they look up the lead of a candidate that doesn't exist. That they don't is checked on every call.
+- `next_trial`, `score`, `pending`, `state`, `outcome`, `raise_budget`, `set_margin` and a valid call of `lead` always end, and never panic.
+- `Race.new`, `report`, `withdraw` and `withdraw_together` always end. They can't panic, unless they look up the lead of a candidate that doesn't exist. That they don't is checked on every call.
 
 Running out of memory isn't covered. Nor is it proved that `run` ends, or that `run` and printing never panic, and the other proofs about them are of the calls that return. Those about `run` were made only for a `measure` that fails with an `Int` or not at all. A copy of a `Race` is a race of its own, and will hand out the same trials again.
 
@@ -164,10 +180,12 @@ Running out of memory isn't covered. Nor is it proved that `run` ends, or that `
 - That the formula's bounds hold at the stated confidence. That rests on the argument in floor.stet, on its table of stakes and shares, and on floating-point arithmetic. The argument assumes independent draws, so it doesn't cover a shuffled list. Tests work out the exact error rate for streams and shuffled lists of two values, and for races of up to twelve candidates at risks down to one in a billion. They also count the mistakes in hundreds of simulated races, and recompute the bounds in another way.
 - That a decision is made on the very case that allows it and names every rival that counts, that a winner's `rivals_needed` is right, and that a race takes few trials.
 - That the leaders have the best means, with ties to the earlier candidate, that the margin is tried after each case's other decisions, and the order of the decisions that it makes. Races whose margins keep changing are compared with a plain model.
-- That a withdrawal tries the usual decisions and the margin before the cases that were waiting, and that the race runs again if its budget now covers a case. Races with withdrawals are compared with the same model, and their mistakes are counted against known means.
+- That a withdrawal tries the usual decisions and the margin before the cases that were waiting, and that the race runs again if its budget now covers a case. Races with withdrawals, of one or of several together, are compared with the same model. Those with single ones have their mistakes counted against known means.
+- That a list gets the first refusal that applies, that its order only shows in `withdrawn` if it's taken, and that it's far quicker than withdrawing one at a time.
+- That starting again from a race's scores runs only the trials that it took none for, and ends as if it had run them all.
 - That `run` calls `measure` once for each trial that it picks and reports that score, and calls it again only if that call failed or its score was refused.
 - That the order in which scores come back doesn't change a decision. With more than one case at once, it can change how soon the budget runs out. A withdrawal or a new margin acts on the cases that have been compared by then.
-- That no call fills in a score that you didn't report, and that `pending` lists no trial twice.
+- That `run` adds no score but those that `measure` gave, and that `pending` lists no trial twice.
 - That a case isn't begun unless the budget covers it for every survivor.
 - That a backlog of pending trials doesn't slow `next_trial`, `report`, `state` or `run`.
 - The rest of the printed report, including whom it names as winners and losers and that its bounds are rounded outward, and which reason `Race.new` gives for a refusal.

@@ -168,7 +168,6 @@ pub fn Standings.withdraw(edit self, numbers: [Int]) fails BadWithdrawal {
     invariant at <= losing_places
     invariant tally(verdicts, :won) == tally(@verdicts, :won)
     invariant tally(verdicts, :lost) == tally(@verdicts, :lost) + at
-
     invariant every made in @decisions { made.has_rivals_besides(gone) }
     invariant rivals_left.size == if at == 0 { 0 } else { @decisions.size }
     invariant every index, left in rivals_left { left == @decisions[index].count_rivals(gone) }

@@ -86,6 +86,23 @@ test "only the rivals that a loser names count, and starting again then costs on
   expect fresh == [Trial { candidate: 2, case: 15 }]
 }
 
+// This is README.md's example.
+test "starting again leaves out those that were withdrawn from the first race too" {
+  rules = with_trials(180)
+  var first = Race.new(names + ["d"], rules)
+  first.withdraw(3)
+  first.run(trial => swinging(trial))
+
+  var again = Race.new(first.outcome().names, Rules { ..rules, budget: Budget { trials: 10_000 } })
+  again.withdraw_together(first.outcome().withdrawn + [0])
+  old_trial = Trial { candidate: 2, case: 0 }
+  expect first.score(old_trial) == 0.54 and again.score(old_trial) is none
+  expect again.report(old_trial, 0.54) fails :not_asked_for(_)
+
+  again.run(trial => first.score(trial) else swinging(trial))
+  expect again.outcome().winners[0].candidate == 2 and again.outcome().withdrawn == [3, 0]
+}
+
 // The last of these is no candidate's.
 type Number = Int where 0 <= it <= 3
 
