@@ -60,10 +60,37 @@ demo/main.stet is a longer example, which picks the best two of six bin-packing 
 For parallel workers, call `next_trial` whenever one is free, and `report` whenever one finishes, until `state()` isn't `:running`.
 
 **The confidence depends on you in four ways.**
-- The cases have to be independent draws from the workload that you care about. Use a case's number as a seed, or as a position in a list that you've shuffled. Don't cycle through a short list: set `budget.cases` to its size.
+- The cases have to be independent draws from the workload that you care about. Use a case's number as a seed, or as a position in a list that you've shuffled, as below. Don't cycle through a short list: set `budget.cases` to its size.
 - Every trial needs a score. If a worker was lost, run its trial again. If the candidate itself crashed or timed out, report the score that this deserves, such as the worst. If you can't use it at all, withdraw it.
 - Each candidate has to stay the same throughout. If one breaks for good partway, don't give it the worst score from then on: those that it has beaten stay dropped, so a worse one could win. Withdraw it, or start again if that's refused.
 - The range has to be declared beforehand. Keep it narrow, since the cases that it takes grow with the range divided by the lead.
+
+### A list of cases
+**Shuffle your list, or you can get a confident wrong winner.** The race takes cases by their numbers, and can't see how your list is ordered. It stops as soon as a lead is clear, so it may only ever see the start. If a wins the first 10 of 100 cases by 1 to 0, and b wins the other 90, it's "Decided after 14 trials" for a, with no warning. Shuffle the list once, before the race, so that every candidate gets the same case for each number:
+```stet
+import local/race { Budget, Race, Rules }
+import random
+
+fn main() {
+  // Each case gives a's score and b's. Yours would hold the input for a trial.
+  var cases = List.filled(10, [1.0, 0.0]) + List.filled(90, [0.0, 1.0])
+  var rng = random.new(1)
+  rng.shuffle(edit cases)
+
+  budget = Budget { trials: 1000, cases: cases.size }
+  var race = Race.new(["a", "b"], Rules { worst_score: 0.0, best_score: 1.0, budget })
+  race.run(trial => cases[trial.case][trial.candidate])
+  Console.print("{race.outcome()}")
+}
+```
+```
+Decided after 26 trials.
+won: b
+  every losing place was filled
+lost: a
+  b beats a by 0.0515 to 1.00, from 13 cases
+```
+Pick the seed before you see any scores, and keep it, since starting again from old scores needs the same order.
 
 ## How it decides
 Each ordered pair of candidates has a lower bound on the mean of its differences. It's a betting confidence sequence, which floor.stet derives, so it holds after every case at once, and gets tighter sooner if the differences are steady. The risk, which is 1 − `confidence`, is split evenly among these bounds.
