@@ -61,9 +61,13 @@ For parallel workers, call `next_trial` whenever one is free, and `report` whene
 
 **The confidence depends on you in four ways.**
 - The cases have to be independent draws from the workload that you care about. Use a case's number as a seed, or as a position in a list that you've shuffled, as below. Don't cycle through a short list: set `budget.cases` to its size.
-- Every trial needs a score. If a worker was lost, run its trial again. If the candidate itself crashed or timed out, report the score that this deserves, such as the worst. If you can't use it at all, withdraw it.
+- Every trial needs a score. If a worker was lost, run its trial again. If the candidate itself crashed or timed out, report the score that this deserves, such as the worst. But that caps its score, which can change who is best, as below. If you can't use it at all, withdraw it.
 - Each candidate has to stay the same throughout. If one breaks for good partway, don't give it the worst score from then on: those that it has beaten stay dropped, so a worse one could win. Withdraw it, or start again if that's refused.
-- The range has to be declared beforehand. Keep it narrow, since the cases that it takes grow with the range divided by the lead.
+- The range has to be declared beforehand. Keep it narrow, since the cases that it takes grow with the range divided by the lead. But don't make it so narrow that you have to cap scores that matter.
+
+**A cap can change which candidate is best.** The race only ranks the scores that you report. Say that b always takes 3 seconds, and a takes 1, but 100 on every twentieth case, so its mean is 5.95. With a range from 10 to 0, and 10 reported for those cases, a's mean is 1.45, and it's "Decided after 80 trials" for a. With a range from 100 to 0 and the real scores, it's "Decided after 580 trials" for b.
+
+A cap is right if everything beyond it is equally bad for you, as when you'd give up after 10 seconds in real use too. If it matters how far beyond a score goes, choose a range and a timeout that cover the worst that you could really meet, though that takes more trials. A race's range can't be widened. If it proves too narrow, begin a new race, and run any trial that you capped again instead of reusing its score.
 
 ### A list of cases
 **Shuffle your list, or you can get a confident wrong winner.** The race takes cases by their numbers, and can't see how your list is ordered. It stops as soon as a lead is clear, so it may only ever see the start. If a wins the first 10 of 100 cases by 1 to 0, and b wins the other 90, it's "Decided after 14 trials" for a, with no warning. Shuffle the list once, before the race, so that every candidate gets the same case for each number:

@@ -26,3 +26,20 @@ test "the same list gives the best candidate once it's shuffled" {
   expect "{race_over(shuffled(1))}".lines()[..2] == ["Decided after 26 trials.", "won: b"]
   for seed in 0..200 { expect race_over(shuffled(seed)).winners[0].candidate == 1 }
 }
+
+// Scores are seconds. b takes 3. a takes 1, but 100 on every twentieth case, so its mean is 5.95.
+fn race_capped_at(worst_score: F64) -> Outcome {
+  rules = Rules { worst_score, best_score: 0.0, budget: Budget { trials: 1000 } }
+  var race = Race.new(["a", "b"], rules)
+  race.run(trial => {
+    seconds = [if trial.case % 20 == 9 { 100.0 } else { 1.0 }, 3.0][trial.candidate]
+    min(seconds, worst_score)
+  })
+
+  race.outcome()
+}
+
+test "a race ranks the scores that it's given, so a cap can change which candidate is best" {
+  expect "{race_capped_at(10.0)}".lines()[..2] == ["Decided after 80 trials.", "won: a"]
+  expect "{race_capped_at(100.0)}".lines()[..2] == ["Decided after 580 trials.", "won: b"]
+}
