@@ -37,7 +37,6 @@ None.
 - A score that comes after its candidate was accepted, dropped or withdrawn is checked as usual and taken. I can read it back, but it has no other effect.
 - A withdrawn candidate's trials stay charged, and are no longer pending.
 - Once all those that I named have gone, the usual decisions and then the margin are tried on the cases compared so far. Only then are the cases that were waiting for them compared, in order.
-- A loser can't take a winning place, so it doesn't count among the candidates that a withdrawal would leave.
 - A decision that was made before a withdrawal keeps its lines, even those that name the withdrawn candidate.
 - If several losers need a candidate as a rival, the refusal to withdraw it names the one that was dropped first.
 - If there are as many places as candidates, they all win with no trials. More places than that, or none, is refused.
