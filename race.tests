@@ -1,20 +1,6 @@
+import ./tests/helpers { candidates, hand_out_all, steady_race, usual, with_trials }
+
 const three: List<Text> = ["a", "b", "c"]
-const usual = Rules { worst_score: 0.0, best_score: 1.0, budget: Budget { trials: 1000 } }
-
-// Runs a race in which each candidate always gets the same score.
-fn steady_race(rules: Rules, scores: [F64]) -> Race {
-  var race = Race.new(three, rules)
-  while race.next_trial() is some(trial) { race.report(trial, scores[trial.candidate]) }
-  race
-}
-
-fn Race.hand_out_all(edit self) -> List<Trial> {
-  var trials = List<Trial>()
-  while @next_trial() is some(trial) { trials.push(trial) }
-  trials
-}
-
-fn candidates(decisions: [Decision]) -> List<Size> { decisions.map(made => made.candidate) }
 
 expect Race.new([], usual) fails :winners
 
@@ -41,12 +27,12 @@ test "winners needn't be told apart from each other" {
 }
 
 test "if there's a place for everyone, no trial is run" {
-  result = steady_race(Rules { ..usual, winners: 3 }, []).outcome()
+  result = steady_race(Rules { ..usual, winners: 3 }, [0.5, 0.0, 1.0]).outcome()
   expect result.state == :decided and result.winners.size == 3 and result.trials == 0
 }
 
 test "a leader isn't a winner when the budget ends one trial short" {
-  result = steady_race(Rules { ..usual, budget: Budget { trials: 38 } }, [0.5, 0.0, 1.0]).outcome()
+  result = steady_race(with_trials(38), [0.5, 0.0, 1.0]).outcome()
   expect result.state == :out_of_trials and result.trials == 37
   expect result.winners.is_empty() and result.unresolved == [0, 2]
 }
@@ -57,7 +43,7 @@ test "a race that's decided by its last trial or case is decided" {
 }
 
 test "a budget that's too small for one case resolves nothing" {
-  result = steady_race(Rules { ..usual, budget: Budget { trials: Size(each(0, 2)) } }, []).outcome()
+  result = steady_race(with_trials(Size(each(0, 2))), [0.5, 0.0, 1.0]).outcome()
   expect result.state == :out_of_trials and result.trials == 0 and result.unresolved == [0, 1, 2]
 }
 
@@ -70,7 +56,7 @@ test "a tie for the last place stays unresolved, beside a sure winner" {
 
 test "a case that finishes early waits for those before it" {
   var race = Race.new(three, Rules { ..usual, cases_at_once: 2 })
-  trials = race.hand_out_all()
+  trials = hand_out_all(edit race)
   expect trials.size == 6
   for trial in trials[1..] { race.report(trial, 0.5) }
   expect race.next_trial() is none and race.state() == :running
@@ -82,14 +68,14 @@ test "a case that finishes early waits for those before it" {
 
 test "a dropped candidate's trials are no longer pending, and its late scores have no effect" {
   var race = Race.new(three, Rules { ..usual, cases_at_once: 10 })
-  trials = race.hand_out_all()
+  trials = hand_out_all(edit race)
   for trial in trials[..27] { race.report(trial, [0.5, 0.0, 1.0][trial.candidate]) }
   expect race.pending() == [trials[27], trials[29]]
 
   before = race.outcome()
   race.report(trials[28], 1.0)
   expect race.outcome() == before
-  expect race.hand_out_all().all(trial => trial.candidate != 1)
+  expect hand_out_all(edit race).all(trial => trial.candidate != 1)
 }
 
 test "a score outside the range is refused, and its trial stays pending" {
@@ -116,7 +102,7 @@ test "run carries on from a trial that failed, without paying for it twice" {
 
 test "run finishes a batch that was handed out in no more trials than the race needs" {
   var race = Race.new(three, Rules { ..usual, cases_at_once: 300 }), calls = 0
-  _ = race.hand_out_all()
+  _ = hand_out_all(edit race)
   race.run(trial => {
     calls += 1
     [0.5, 0.0, 1.0][trial.candidate]
@@ -185,7 +171,7 @@ test "a report names each rival and its bounds" {
 }
 
 test "a report says when the budget ran out" {
-  race = steady_race(Rules { ..usual, budget: Budget { trials: 30 } }, [0.5, 0.0, 1.0])
+  race = steady_race(with_trials(30), [0.5, 0.0, 1.0])
   expect "{race.outcome()}" == """
     Not decided: the budget ran out after 29 trials.
     lost: b
@@ -223,7 +209,7 @@ test "a report says when the race is still running" {
 }
 
 test "a line break in a name can't make a report show a winner" {
-  race = Race.new(["a\nwon: b", "b é\\x"], Rules { ..usual, budget: Budget { trials: 0 } })
+  race = Race.new(["a\nwon: b", "b é\\x"], with_trials(0))
   expect "{race.outcome()}".lines() == [
     "Not decided: the budget ran out after 0 trials.",
     `unresolved: a\u{a}won: b`,
@@ -261,5 +247,5 @@ test "a long race ends on the very case that makes the lead clear" {
 
 test "as many cases are handed out at once as the rules allow" {
   var race = Race.new(three, Rules { ..usual, cases_at_once: 300 })
-  expect race.hand_out_all().size == 900 and race.pending().size == 900
+  expect hand_out_all(edit race).size == 900 and race.pending().size == 900
 }

@@ -1,4 +1,5 @@
-const usual = Rules { worst_score: 0.0, best_score: 1.0, budget: Budget { trials: 10 } }
+import ./tests/helpers { usual }
+
 const pair: List<Text> = ["a", "b"]
 
 expect usual.check(pair) succeeds

@@ -1,6 +1,7 @@
 // A race's own work for a trial mustn't grow with the number of cases that are under way.
 import race { Budget, Race, Refusal, Rules, Trial }
 import random
+import /tests/helpers { hand_out_all }
 
 const trials = 100_000
 
@@ -30,12 +31,6 @@ fn play(edit race: Race, backlog: Backlog) {
       race.run(_ => 0.5)
     }
   }
-}
-
-fn hand_out_all(edit race: Race) -> List<Trial> {
-  var batch = List<Trial>()
-  while race.next_trial() is some(trial) { batch.push(trial) }
-  batch
 }
 
 fn finish(edit race: Race, batch: [Trial]) {

@@ -2,6 +2,7 @@
 // from the outside, with only the workers' own records.
 import race { Budget, Decision, Evidence, Lead, Outcome, Race, Rules, Trial }
 import random
+import ./helpers { candidates, numbered_names }
 
 table Confidence | chance: F64 {
   low            | 0.8
@@ -46,8 +47,7 @@ fn Setup.rules(self) -> Rules {
   }
 }
 
-fn Setup.names(self) -> List<Text> { List.filled_by(@candidates, n => "c{n}") }
-fn Setup.start(self) -> Race { Race.new(@names(), @rules()) }
+fn Setup.start(self) -> Race { Race.new(numbered_names(@candidates), @rules()) }
 
 // A level of the candidate's own, which may tie with another's, plus noise.
 fn Setup.score(self, trial: Trial) -> F64 {
@@ -113,8 +113,6 @@ fn audit_change(setup: Setup, scored: Map<Trial, F64>, before: Outcome, after: O
     expect not rivals.any(rival => earlier.has(rival))
   }
 }
-
-fn candidates(decisions: [Decision]) -> List<Size> { decisions.map(made => made.candidate) }
 
 test "workers that finish in any order see every rule kept" (setup: Setup) {
   rules = setup.rules()
@@ -251,7 +249,7 @@ test "run measures each trial once, within each budget, and never for a settled 
 
 // Workers take trials and score some of them, and are then lost with the rest.
 fn Setup.abandoned(self, cases_at_once: Size, steps: Int) -> Race {
-  var race = Race.new(@names(), Rules { ..@rules(), cases_at_once })
+  var race = Race.new(numbered_names(@candidates), Rules { ..@rules(), cases_at_once })
   var rng = random.new(@seed), running = List<Trial>()
   for _ in 0..steps {
     while race.next_trial() is some(trial) { running.push(trial) }

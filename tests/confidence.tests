@@ -1,9 +1,9 @@
 // Holds many races whose true means are known, and counts the mistakes. The seeds are fixed.
-import race { BadRules, Budget, Outcome, Race, Rules, Trial }
+import race { BadRules, Outcome, Race, Rules, Trial }
 import random
+import ./helpers { numbered_names, with_trials }
 
 const names: List<Text> = ["a", "b", "c"]
-const usual = Rules { worst_score: 0.0, best_score: 1.0, budget: Budget { trials: 600 } }
 
 fn coin(edit rng: random.Rng, chance: F64) -> F64 {
   if rng.chance(chance) { 1.0 } else { 0.0 }
@@ -13,7 +13,7 @@ test "few races ever show a wrong bound, though they're checked after every tria
   means = each([0.5, 0.5, 0.5], [0.7, 0.6, 0.1])
   var rng = random.new(1), mistakes = 0
   for _ in 0..200 {
-    var race = Race.new(names, Rules { ..usual, confidence: 0.8 }), is_wrong = false
+    var race = Race.new(names, Rules { ..with_trials(600), confidence: 0.8 }), is_wrong = false
     while race.next_trial() is some(trial) {
       race.report(trial, coin(edit rng, means[trial.candidate]))
       for (a, b) in [(0, 1), (0, 2), (1, 2)] {
@@ -42,7 +42,8 @@ test "few races could be settled for the wrong leaders by a margin that's picked
   winners = Size(each(1, 2))
   var rng = random.new(3), mistakes = 0, settled = 0
   for _ in 0..50 {
-    var race = Race.new(names, Rules { ..usual, winners, confidence: 0.8 }), is_wrong = false
+    var race = Race.new(names, Rules { ..with_trials(600), winners, confidence: 0.8 })
+    var is_wrong = false
     while race.next_trial() is some(trial) {
       race.report(trial, coin(edit rng, means[trial.candidate]))
       gap = race.outcome().gap else continue
@@ -65,7 +66,7 @@ test "few races could be won by the wrong candidate through a withdrawal" {
   means = [0.75, 0.5, 0.55]
   var rng = random.new(4), mistakes = 0, withdrawals = 0, refusals = 0
   for _ in 0..50 {
-    var race = Race.new(names, Rules { ..usual, confidence: 0.8 }), is_wrong = false
+    var race = Race.new(names, Rules { ..with_trials(600), confidence: 0.8 }), is_wrong = false
     while race.next_trial() is some(trial) {
       mean = means[trial.candidate]
       race.report(trial, if trial.candidate == 1 { coin(edit rng, mean) } else { mean })
@@ -91,7 +92,7 @@ test "few races could be won by the wrong candidate through a withdrawal" {
 test "a candidate that's usually ahead but sometimes fails badly seldom wins" {
   var rng = random.new(2), mistakes = 0
   for _ in 0..200 {
-    var race = Race.new(names, usual)
+    var race = Race.new(names, with_trials(600))
     race.run(trial => if trial.candidate == 0 { coin(edit rng, 0.95) } else { 0.951 })
     if not race.outcome().winners.is_empty() { mistakes += 1 }
   }
@@ -102,9 +103,8 @@ test "a candidate that's usually ahead but sometimes fails badly seldom wins" {
 // Hoeffding's bound for a fixed sample needs 2 ln(10 * 9 / 0.05) / 0.05^2 cases to show the gap
 // between the third and the fourth, which is 6,000 cases and 60,000 trials.
 test "the best three of ten are found in a thirtieth of a fixed design's trials" {
-  ten = List.filled_by(10, n => "c{n}")
   for seed in 0..20 {
-    var race = Race.new(ten, Rules { ..usual, winners: 3, budget: Budget { trials: 2000 } })
+    var race = Race.new(numbered_names(10), Rules { ..with_trials(2000), winners: 3 })
     race.run(trial => shared_difficulty_score(seed, trial))
     expect race.outcome().winners.map(winner => winner.candidate).sorted() == [7, 8, 9]
   }
@@ -118,7 +118,7 @@ fn shared_difficulty_score(seed: Int, trial: Trial) -> F64 {
 
 // The first candidate wins 3 cases in 10 and ties the rest.
 fn race_over(best_score: F64) -> Race {
-  var race = Race.new(["a", "b"], Rules { ..usual, best_score })
+  var race = Race.new(["a", "b"], Rules { ..with_trials(600), best_score })
   race.run(trial => if trial.candidate == 0 and trial.case % 10 < 3 { best_score } else { 0.0 })
   race
 }

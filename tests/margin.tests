@@ -1,17 +1,7 @@
 // Near ties: who leads them and by what gap, and how a margin settles them.
 import race { Budget, Decision, Race, Rules, Trial }
+import ./helpers { letters, steady_race, usual, with_trials }
 
-const names: List<Text> = ["a", "b", "c", "d"]
-const usual = Rules { worst_score: 0.0, best_score: 1.0, budget: Budget { trials: 1000 } }
-
-// Runs a race in which each candidate always gets the same score.
-fn steady_race(rules: Rules, scores: [F64]) -> Race {
-  var race = Race.new(names[..scores.size], rules)
-  race.run(trial => scores[trial.candidate])
-  race
-}
-
-fn with_trials(trials: Size) -> Rules { Rules { ..usual, budget: Budget { trials } } }
 fn gap_of(race: Race) -> F64 { race.outcome().gap else panic("there should be a gap") }
 
 test "an undecided race gives its leaders and their gap, and leaves them unresolved" {
@@ -161,11 +151,11 @@ test "a margin is in the scores' own units, even if lower ones are better" {
 
 test "a bad margin is refused, at the start or later, and changes nothing" {
   margin = each(-1.0, 60.0, F64.infinity(), F64.nan())
-  expect Race.new(names, Rules { ..seconds, margin }) fails :margin
+  expect Race.new(letters[..4], Rules { ..seconds, margin }) fails :margin
 
   scores = [12.0, 10.0, 11.0]
   rules = Rules { ..seconds, margin: 5.0 }
-  var race = Race.new(names[..3], rules)
+  var race = Race.new(letters[..3], rules)
   expect race.set_margin(margin) fails :margin
   race.run(trial => scores[trial.candidate])
   expect race.set_margin(margin) fails :margin

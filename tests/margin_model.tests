@@ -2,6 +2,7 @@
 // plain model of the rules for both.
 import race { Budget, Decision, Evidence, Race, Rules, Trial }
 import random
+import ./helpers { numbered_names }
 
 // Scores are whole numbers from 0 to this, so ties are common and the model's totals are exact.
 const width = 10
@@ -22,7 +23,7 @@ fn Setup.start(self, margin: F64, cases_at_once: Size) -> Race {
   winners = @places()
   budget = Budget { trials: 9999, cases: 50 }
   rules = Rules { worst_score, best_score, budget, winners, cases_at_once, margin }
-  Race.new(List.filled_by(@candidates, n => "c{n}"), rules)
+  Race.new(numbered_names(@candidates), rules)
 }
 
 fn Setup.score(self, trial: Trial) -> Int {

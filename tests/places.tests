@@ -1,15 +1,6 @@
 // Races for several places, in which a loser may be dropped after some of them have been won.
-import race { Budget, Decision, Outcome, Race, Rules }
-
-const names: List<Text> = ["a", "b", "c", "d"]
-
-// Runs a race in which each candidate always gets the same score.
-fn steady_outcome(winners: Size, scores: [F64]) -> Outcome {
-  rules = Rules { worst_score: 0.0, best_score: 1.0, winners, budget: Budget { trials: 1000 } }
-  var race = Race.new(names[..scores.size], rules)
-  race.run(trial => scores[trial.candidate])
-  race.outcome()
-}
+import race { Decision, Rules }
+import ./helpers { steady_race, usual }
 
 // Each rival that a loser names, and how many cases its bounds are from.
 fn rivals(loser: Decision) -> List<(Size, Size)> {
@@ -17,7 +8,7 @@ fn rivals(loser: Decision) -> List<(Size, Size)> {
 }
 
 test "a loser names the winner that had taken the other place" {
-  outcome = steady_outcome(2, [1.0, 0.4, 0.2])
+  outcome = steady_race(Rules { ..usual, winners: 2 }, [1.0, 0.4, 0.2]).outcome()
   expect outcome.state == :decided and outcome.trials == 74
 
   [c] = outcome.losers else panic("there should be one loser")
@@ -27,7 +18,7 @@ test "a loser names the winner that had taken the other place" {
 }
 
 test "earlier winners are named in the order of their acceptance" {
-  outcome = steady_outcome(3, [0.8, 1.0, 0.1, 0.0])
+  outcome = steady_race(Rules { ..usual, winners: 3 }, [0.8, 1.0, 0.1, 0.0]).outcome()
   expect outcome.state == :decided and outcome.trials == 159
 
   [d] = outcome.losers else panic("there should be one loser")
@@ -36,7 +27,7 @@ test "earlier winners are named in the order of their acceptance" {
 }
 
 test "a loser that's dropped before anyone has won names no earlier winner" {
-  outcome = steady_outcome(2, [1.0, 1.0, 0.0])
+  outcome = steady_race(Rules { ..usual, winners: 2 }, [1.0, 1.0, 0.0]).outcome()
   expect outcome.state == :decided and outcome.trials == 27
 
   [c] = outcome.losers else panic("there should be one loser")
@@ -45,7 +36,7 @@ test "a loser that's dropped before anyone has won names no earlier winner" {
 }
 
 test "a winner that's accepted just after a loser, on the same case, isn't named by it" {
-  outcome = steady_outcome(2, [1.0, 0.55, 0.45, 0.0])
+  outcome = steady_race(Rules { ..usual, winners: 2 }, [1.0, 0.55, 0.45, 0.0]).outcome()
   expect outcome.state == :decided and outcome.trials == 168
 
   a = outcome.winners[0]

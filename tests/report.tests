@@ -1,5 +1,6 @@
 // Reads the printed report as a person would, and compares it with the outcome.
 import race { Budget, Evidence, Outcome, Race, Rules }
+import ./helpers { numbered_names }
 
 fn expect_evidence(line: Str, evidence: Evidence, names: [Text]) {
   [ahead, "beats", behind, "by", low, "to", high, "from", cases, "cases"] = line.words()
@@ -71,7 +72,7 @@ fn expect_whole_report(outcome: Outcome) {
 test "a report has every candidate, rival and bound, however the race stands" {
   winners = Size(each(12, 18, 24))
   budget = each(Budget { trials: 1100 }, Budget { trials: 9999, cases: 40 })
-  names = List.filled_by(36, n => "c{n}")
+  names = numbered_names(36)
   var race = Race.new(names, Rules { worst_score: 0.0, best_score: 1.0, winners, budget })
   if each(false, true) {
     for candidate in [30, 3] { race.withdraw(candidate) }

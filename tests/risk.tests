@@ -1,6 +1,7 @@
 // Works out a race's exact chance of error through its public calls, with no use of the formula for
 // its bounds, at confidences and sizes that a simulation couldn't measure.
 import race { Budget, Race, Rules }
+import ./helpers { numbered_names }
 
 // Candidates 0 and 1 toss a fair coin for the point, and the rest get half. So all are equally
 // good.
@@ -20,7 +21,7 @@ fn after_toss(take race: Race, toss_winner: Size) -> Race {
 // on the order of the tosses, so races in which 0 has won equally many are followed together.
 fn chance_of_false_lead(candidates: Size, confidence: F64, tosses: Size) -> F64 {
   rules = Rules { worst_score: 0.0, best_score: 1.0, confidence, budget: Budget { trials: 9999 } }
-  start = Race.new(List.filled_by(candidates, n => "c{n}"), rules)
+  start = Race.new(numbered_names(candidates), rules)
   var by_wins = Map.of_pairs([(0, (start, 1.0))]), wrong = 0.0
   for _ in 0..tosses {
     var next = Map<Int, (Race, F64)>()

@@ -1,12 +1,9 @@
 // Reads a race's scores back, and starts again from them, as a caller would.
 import race { Budget, Race, Rules, Trial }
 import random
+import ./helpers { with_trials }
 
 const names: List<Text> = ["a", "b", "c"]
-
-fn with_trials(trials: Size) -> Rules {
-  Rules { worst_score: 0.0, best_score: 1.0, budget: Budget { trials } }
-}
 
 test "a race gives back a score that it took, and none for any other trial" {
   var race = Race.new(names, with_trials(120))

@@ -1,19 +1,7 @@
 // Withdraws several candidates together, as a caller would.
-import race { BadWithdrawal, Budget, Outcome, Race, Rules, Trial }
+import race { BadWithdrawal, Outcome, Race, Rules, Trial }
 import random
-
-const names: List<Text> = ["a", "b", "c", "d"]
-
-fn with_trials(trials: Size) -> Rules {
-  Rules { worst_score: 0.0, best_score: 1.0, budget: Budget { trials } }
-}
-
-// Runs a race in which each candidate always gets the same score.
-fn steady_race(rules: Rules, scores: [F64]) -> Race {
-  var race = Race.new(names[..scores.size], rules)
-  race.run(trial => scores[trial.candidate])
-  race
-}
+import ./helpers { letters, numbered_names, steady_race, with_trials }
 
 test "the margin can't give the place to one of those that have to go" {
   (first, second) = each((0, 1), (1, 0))
@@ -25,13 +13,13 @@ test "the margin can't give the place to one of those that have to go" {
     Decided after 120 trials.
     won: c
       every losing place was filled
-    withdrawn: {names[first]}
-    withdrawn: {names[second]}
+    withdrawn: {letters[first]}
+    withdrawn: {letters[second]}
     """
 }
 
 test "the cases that were waiting can't give the place to one of those that have to go" {
-  var race = Race.new(names, Rules { ..with_trials(160), cases_at_once: 40 })
+  var race = Race.new(letters[..4], Rules { ..with_trials(160), cases_at_once: 40 })
   while race.next_trial() is some(trial) {
     if trial.candidate != 0 { race.report(trial, [1.0, 0.5, 0.0][trial.candidate - 1]) }
   }
@@ -65,7 +53,7 @@ test "if a loser needs the second as a rival, the first isn't withdrawn either" 
 }
 
 test "the first refusal is the answer, and nobody is withdrawn" {
-  var race = Race.new(names[..3], with_trials(120))
+  var race = Race.new(letters[..3], with_trials(120))
   expect race.withdraw_together([0, 1, 2]) fails :too_few_left(2)
   expect race.withdraw_together([0, 0]) fails :already_withdrawn(0)
   expect race.withdraw_together([0, 3]) fails :no_such_candidate(3)
@@ -127,7 +115,7 @@ fn Setup.play(self, check: fn(Race, [Int])) {
     margin: F64(@margin_tenths) / 10.0,
   }
 
-  var race = Race.new(List.filled_by(@candidates, n => "c{n}"), rules)
+  var race = Race.new(numbered_names(@candidates), rules)
   var rng = random.new(@seed), running = List<Trial>()
   loop {
     while race.next_trial() is some(trial) { running.push(trial) }

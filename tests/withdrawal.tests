@@ -1,26 +1,9 @@
 // Withdraws candidates from races, as a caller would.
 import race { Budget, Race, Rules, Trial }
-
-const names: List<Text> = ["a", "b", "c", "d"]
-const usual = Rules { worst_score: 0.0, best_score: 1.0, budget: Budget { trials: 1000 } }
-
-// Runs a race in which each candidate always gets the same score.
-fn steady_race(rules: Rules, scores: [F64]) -> Race {
-  var race = Race.new(names[..scores.size], rules)
-  race.run(trial => scores[trial.candidate])
-  race
-}
-
-fn with_trials(trials: Size) -> Rules { Rules { ..usual, budget: Budget { trials } } }
-
-fn hand_out_all(edit race: Race) -> List<Trial> {
-  var trials = List<Trial>()
-  while race.next_trial() is some(trial) { trials.push(trial) }
-  trials
-}
+import ./helpers { hand_out_all, letters, steady_race, usual, with_trials }
 
 test "the cases that were waiting for a withdrawn candidate are compared at once" {
-  var race = Race.new(names[..3], Rules { ..usual, cases_at_once: 10 })
+  var race = Race.new(letters[..3], Rules { ..usual, cases_at_once: 10 })
   trials = hand_out_all(edit race)
   expect trials.size == 30
   for trial in trials.filter(trial => trial.candidate != 2) {
@@ -48,7 +31,7 @@ test "the cases that were waiting for a withdrawn candidate are compared at once
 }
 
 test "those that are withdrawn at the start are never asked for, and the bounds are no tighter" {
-  var race = Race.new(names, usual)
+  var race = Race.new(letters[..4], usual)
   race.withdraw(3)
   race.withdraw(0)
   race.run(trial => {
@@ -69,7 +52,7 @@ test "those that are withdrawn at the start are never asked for, and the bounds 
 }
 
 test "the only candidate that's left wins with no trials, and can't be withdrawn" {
-  var race = Race.new(names[..2], usual)
+  var race = Race.new(letters[..2], usual)
   race.withdraw(0)
   expect race.withdraw(1) fails :already_won(1)
   expect "{race.outcome()}".lines()
@@ -111,7 +94,7 @@ test "the margin is tried at once, whether the budget or the cases have run out"
 }
 
 test "the margin is tried before the cases that were waiting are compared" {
-  var race = Race.new(names[..3], Rules { ..usual, margin: 0.1, cases_at_once: 5 })
+  var race = Race.new(letters[..3], Rules { ..usual, margin: 0.1, cases_at_once: 5 })
   while race.next_trial() is some(trial) {
     if trial.candidate != 1 or trial.case < 40 {
       race.report(trial, [0.5, 0.5, 0.45][trial.candidate])
@@ -178,7 +161,7 @@ test "a winner can't be withdrawn, and keeps its lines when a rival is" {
 
 // b's scores swing between 0 and 1, so it stays unresolved, though its mean is below c's.
 test "a withdrawal can't hand the place to a candidate that's worse than a loser" {
-  var race = Race.new(names[..3], with_trials(180))
+  var race = Race.new(letters[..3], with_trials(180))
   race.run(trial => [0.68, F64(trial.case % 2), 0.54][trial.candidate])
   before = race.outcome()
   expect before.unresolved == [0, 1] and before.losers[0].candidate == 2
@@ -198,7 +181,7 @@ test "a loser's rival can be withdrawn if another beat it too" {
 data Broken {}
 
 test "run carries on without a candidate that failed and was withdrawn" {
-  var race = Race.new(names[..3], usual)
+  var race = Race.new(letters[..3], usual)
   expect race.run(trial => {
     if trial == Trial { candidate: 1, case: 4 } { fail Broken {} }
     [0.0, 1.0, 1.0][trial.candidate]
