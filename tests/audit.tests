@@ -2,7 +2,7 @@
 // from the outside, with only the workers' own records.
 import race { Budget, Decision, Evidence, Lead, Outcome, Race, Rules, Trial }
 import random
-import ./helpers { candidates, numbered_names }
+import ./helpers { candidates, noisy_score, numbered_names }
 
 table Confidence | chance: F64 {
   low            | 0.8
@@ -49,11 +49,8 @@ fn Setup.rules(self) -> Rules {
 
 fn Setup.start(self) -> Race { Race.new(numbered_names(@candidates), @rules()) }
 
-// A level of the candidate's own, which may tie with another's, plus noise.
 fn Setup.score(self, trial: Trial) -> F64 {
-  var level = random.stream(@seed, trial.candidate)
-  var noise = random.stream(@seed, 10 + trial.case * 8 + trial.candidate)
-  (F64(level.between(-2, 2)) * 4.0 + noise.float() * 4.0 - 2.0) * @unit.size
+  (noisy_score(@seed, trial, levels: 5, step: 4.0, noise: 4.0) - 10.0) * @unit.size
 }
 
 // The bound that README.md describes, worked out afresh.

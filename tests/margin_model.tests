@@ -2,7 +2,7 @@
 // plain model of the rules for both.
 import race { Budget, Decision, Evidence, Race, Rules, Trial }
 import random
-import ./helpers { numbered_names }
+import ./helpers { noisy_score, numbered_names }
 
 // Scores are whole numbers from 0 to this, so ties are common and the model's totals are exact.
 const width = 10
@@ -26,17 +26,15 @@ fn Setup.start(self, margin: F64, cases_at_once: Size) -> Race {
   Race.new(numbered_names(@candidates), rules)
 }
 
-fn Setup.score(self, trial: Trial) -> Int {
-  var level = random.stream(@seed, trial.candidate)
-  var noise = random.stream(@seed, 10 + trial.case * 6 + trial.candidate)
-  level.between(0, 2) * 4 + noise.between(0, 2)
+fn Setup.score(self, trial: Trial) -> F64 {
+  noisy_score(@seed, trial, step: 4.0, noise: 3.0).floor()
 }
 
 // It takes the bounds and the exact decisions from a race with no margin, which it feeds one case
 // at a time.
 data Model { setup: Setup, plain: Race, margin: F64, compared: Size = 0, settled_by: F64? = none }
 
-fn Model.merit(self, candidate: Size) -> Int {
+fn Model.merit(self, candidate: Size) -> F64 {
   total = List.filled_by(@compared, case => @setup.score(Trial { candidate, case })).sum()
   if @setup.is_lowest_best { -total } else { total }
 }
@@ -92,7 +90,7 @@ fn Model.catch_up(edit self, scored: Set<Trial>) {
     if trials.is_empty() or not trials.all(trial => scored.has(trial)) { return }
     for trial in trials {
       expect @plain.next_trial() == trial
-      @plain.report(trial, F64(@setup.score(trial)))
+      @plain.report(trial, @setup.score(trial))
     }
 
     @compared += 1
@@ -146,7 +144,7 @@ test "a race does as the model does, whenever its scores, margins and withdrawal
 
     if running.is_empty() { break }
     trial = running.swap_remove(rng.below(running.size))
-    race.report(trial, F64(setup.score(trial)))
+    race.report(trial, setup.score(trial))
     scored.add(trial)
     model.catch_up(scored)
     model.expect_to_match(race)

@@ -1,7 +1,7 @@
 // Reads a race's scores back, and starts again from them, as a caller would.
 import race { Budget, Race, Rules, Trial }
 import random
-import ./helpers { with_trials }
+import ./helpers { noisy_score, with_trials }
 
 const names: List<Text> = ["a", "b", "c"]
 
@@ -118,12 +118,6 @@ data Stopped {}
 // A caller, with its own record of the trials that it was given and the scores that were taken.
 data Caller { seed: u32, race: Race, asked: List<Trial> = [], taken: Map<Trial, F64> = Map() }
 
-fn noisy(seed: u32, trial: Trial) -> F64 {
-  var level = random.stream(seed, trial.candidate)
-  var noise = random.stream(seed, 10 + trial.case * 3 + trial.candidate)
-  F64(level.below(3)) * 0.45 + noise.float() * 0.1
-}
-
 fn Caller.new(seed: u32) -> Caller {
   Caller { seed, race: Race.new(names, Rules { ..with_trials(90), cases_at_once: 3 }) }
 }
@@ -138,8 +132,8 @@ fn Caller.make(edit self, call: Call) {
       if @taken.has(trial) {
         expect @race.report(trial, 0.5) fails :already_scored(_)
       } else {
-        @race.report(trial, noisy(@seed, trial))
-        @taken[trial] = noisy(@seed, trial)
+        @race.report(trial, noisy_score(@seed, trial))
+        @taken[trial] = noisy_score(@seed, trial)
       }
     }
     :report_out_of_range(pick) => {
@@ -155,8 +149,8 @@ fn Caller.make(edit self, call: Call) {
       @race.run(trial => {
         @asked.push_unique(trial)
         if @taken.size == end { fail Stopped {} }
-        @taken[trial] = noisy(@seed, trial)
-        noisy(@seed, trial)
+        @taken[trial] = noisy_score(@seed, trial)
+        noisy_score(@seed, trial)
       }) catch Stopped(_) {}
     }
     :withdraw(group) => @race.withdraw_together(group) catch _ {}
@@ -192,10 +186,10 @@ test "whatever a race went through, starting again runs just the trials that it 
   afresh.withdraw(0)
   afresh.run(trial => {
     needed.push(trial)
-    noisy(seed, trial)
+    noisy_score(seed, trial)
   })
 
-  (again, fresh) = start_again(caller.race, with_trials(200), trial => noisy(seed, trial))
+  (again, fresh) = start_again(caller.race, with_trials(200), trial => noisy_score(seed, trial))
   expect again.outcome() == afresh.outcome()
   expect fresh == needed.filter(trial => not caller.taken.has(trial))
 }

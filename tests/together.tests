@@ -1,7 +1,7 @@
 // Withdraws several candidates together, as a caller would.
 import race { BadWithdrawal, Outcome, Race, Rules, Trial }
 import random
-import ./helpers { letters, numbered_names, steady_race, with_trials }
+import ./helpers { letters, noisy_score, numbered_names, steady_race, with_trials }
 
 test "the margin can't give the place to one of those that have to go" {
   (first, second) = each((0, 1), (1, 0))
@@ -98,13 +98,6 @@ data Setup {
 
 fn Setup.places(self) -> Size { 1 + Int(@winners) % (@candidates - 1) }
 
-// There are three levels, so ties are common.
-fn Setup.score(self, trial: Trial) -> F64 {
-  var level = random.stream(@seed, trial.candidate)
-  var noise = random.stream(@seed, 10 + trial.case * 7 + trial.candidate)
-  F64(level.below(3)) * 0.45 + noise.float() * 0.1
-}
-
 // Plays a race whose scores come back in any order. Now and then, it gives `check` the race so far
 // and a few numbers, which are mostly those of unresolved candidates.
 fn Setup.play(self, check: fn(Race, [Int])) {
@@ -128,7 +121,7 @@ fn Setup.play(self, check: fn(Race, [Int])) {
 
     if running.is_empty() { return }
     trial = running.swap_remove(rng.below(running.size))
-    race.report(trial, @score(trial))
+    race.report(trial, noisy_score(@seed, trial))
     if rng.chance(0.005) {
       race.withdraw(rng.below(@candidates)) catch _ {}
     }
