@@ -86,7 +86,7 @@ fn audit_evidence(setup: Setup, scored: Map<Trial, F64>, evidence: Evidence) {
   audit_lead(setup, scored, evidence.ahead, evidence.behind, evidence.lead)
 }
 
-// Checks the decisions that one score led to.
+// Checks the decisions that one score or withdrawal led to.
 fn audit_change(setup: Setup, scored: Map<Trial, F64>, before: Outcome, after: Outcome) {
   expect after.winners[..before.winners.size] == before.winners
   expect after.losers[..before.losers.size] == before.losers
@@ -94,6 +94,7 @@ fn audit_change(setup: Setup, scored: Map<Trial, F64>, before: Outcome, after: O
     for evidence in decision.evidence {
       subject = if decision.verdict == :won { evidence.ahead } else { evidence.behind }
       expect subject == decision.candidate
+      expect not after.withdrawn.has(evidence.ahead) and not after.withdrawn.has(evidence.behind)
       audit_evidence(setup, scored, evidence)
     }
   }
@@ -111,34 +112,13 @@ fn audit_change(setup: Setup, scored: Map<Trial, F64>, before: Outcome, after: O
   }
 }
 
-test "workers that finish in any order see every rule kept" (setup: Setup) {
+// Checks a race that has no trial to give and none under way.
+fn audit_end(setup: Setup, scored: Map<Trial, F64>, race: Race) {
   rules = setup.rules()
-  var race = setup.start(), rng = random.new(setup.seed)
-  var asked = Set<Trial>(), running = List<Trial>(), scored = Map<Trial, F64>()
-  loop {
-    before = race.outcome()
-    while running.size < setup.workers and race.next_trial() is some(trial) {
-      expect before.state == :running and before.unresolved.has(trial.candidate)
-      expect not asked.has(trial) and rules.budget.cases != trial.case
-      asked.add(trial)
-      running.push(trial)
-    }
-
-    needed = running.filter(trial => before.unresolved.has(trial.candidate))
-    expect Set.of(race.pending()) == Set.of(needed)
-    expect (race.state() == :running) == not needed.is_empty()
-    if running.is_empty() { break }
-
-    trial = running.swap_remove(rng.below(running.size))
-    scored[trial] = setup.score(trial)
-    race.report(trial, setup.score(trial))
-    audit_change(setup, scored, before, race.outcome())
-  }
-
   result = race.outcome()
-  everyone = candidates(result.winners + result.losers) + result.unresolved
+  everyone = candidates(result.winners + result.losers) + result.withdrawn + result.unresolved
   expect everyone.sorted() == List.filled_by(setup.candidates, n => Size(n))
-  expect result.trials == asked.size and result.trials <= rules.budget.trials
+  expect result.state != :running and result.trials <= rules.budget.trials
   expect (result.state == :decided) == (result.winners.size == rules.winners)
   expect (result.state == :decided) == result.unresolved.is_empty()
   if result.state == :out_of_trials {
@@ -150,32 +130,36 @@ test "workers that finish in any order see every rule kept" (setup: Setup) {
       audit_lead(setup, scored, candidate, rival, race.lead(candidate, rival))
     }
   }
-
-  // Workers can use more of the budget, but they can't change a decision.
-  var alone = setup.start()
-  alone.run(trial => setup.score(trial))
-  expect alone.outcome().winners[..result.winners.size] == result.winners
-  expect alone.outcome().losers[..result.losers.size] == result.losers
 }
 
-test "workers see every rule kept while candidates are withdrawn" (setup: Setup) {
-  rules = setup.rules()
+fn has_trial_to_give(take race: Race) -> Bool { race.next_trial() is not none }
+
+// Plays a race to its end, and audits each step. A step is a try at withdrawing someone, with this
+// chance, or else the score of any trial that's under way.
+fn audit_workers(setup: Setup, withdrawal_chance: F64) -> Outcome {
   var race = setup.start(), rng = random.new(setup.seed), gone = List<Size>()
   var asked = Set<Trial>(), running = List<Trial>(), scored = Map<Trial, F64>()
   loop {
+    waiting = race.outcome()
     while running.size < setup.workers and race.next_trial() is some(trial) {
+      expect waiting.state == :running and waiting.unresolved.has(trial.candidate)
       expect not asked.has(trial) and not gone.has(trial.candidate)
+      expect setup.rules().budget.cases != trial.case
       asked.add(trial)
       running.push(trial)
     }
 
     before = race.outcome()
-    needed = running.filter(trial => before.unresolved.has(trial.candidate))
+    needed = running.filter(trial => waiting.unresolved.has(trial.candidate))
+    expect before == Outcome { ..waiting, trials: asked.size, withdrawn: gone }
     expect Set.of(race.pending()) == Set.of(needed)
-    expect before.withdrawn == gone and before.trials == asked.size
+
+    // A withdrawal frees no worker, so it can leave them all busy with trials that aren't needed.
+    expect (race.state() == :running)
+      == (not needed.is_empty() or (not gone.is_empty() and has_trial_to_give(race)))
     if running.is_empty() { break }
 
-    if rng.chance(0.02) {
+    if rng.chance(withdrawal_chance) {
       candidate = Size(rng.below(setup.candidates))
       race.withdraw(candidate) catch _ {
         expect race.outcome() == before
@@ -189,27 +173,31 @@ test "workers see every rule kept while candidates are withdrawn" (setup: Setup)
       race.report(trial, setup.score(trial))
     }
 
-    after = race.outcome()
-    audit_change(setup, scored, before, after)
-    for decision in after.winners[before.winners.size..] + after.losers[before.losers.size..] {
-      expect not decision.evidence.any(item => gone.has(item.ahead) or gone.has(item.behind))
-    }
+    audit_change(setup, scored, before, race.outcome())
   }
 
-  result = race.outcome()
-  everyone = candidates(result.winners + result.losers) + gone + result.unresolved
-  expect everyone.sorted() == List.filled_by(setup.candidates, n => Size(n))
-  expect result.state != :running and result.trials <= rules.budget.trials
-  expect (result.state == :decided) == (result.winners.size == rules.winners)
-  if result.state == :out_of_trials {
-    expect result.trials + result.unresolved.size > rules.budget.trials
-  }
+  audit_end(setup, scored, race)
+  race.outcome()
+}
+
+test "workers that finish in any order see every rule kept" (setup: Setup) {
+  result = audit_workers(setup, withdrawal_chance: 0.0)
+
+  // Workers can use more of the budget, but they can't change a decision.
+  var alone = setup.start()
+  alone.run(trial => setup.score(trial))
+  expect alone.outcome().winners[..result.winners.size] == result.winners
+  expect alone.outcome().losers[..result.losers.size] == result.losers
+}
+
+test "workers see every rule kept while candidates are withdrawn" (setup: Setup) {
+  _ = audit_workers(setup, withdrawal_chance: 0.02)
 }
 
 data Lost {}
 
 // `run` is the only caller of a costly `measure`, so this counts the calls that it makes.
-test "run measures each trial once, within each budget, and never for a settled candidate" (
+test "run measures each trial once, within each budget, and never for a decided candidate" (
   setup: Setup,
   extra: u8,
   lost_call: u8,
