@@ -1,39 +1,34 @@
 // Holds a wide race and a long one, with trials that cost next to nothing.
-import race { Budget, Outcome, Race, Rules }
+import race { Outcome, Race, Rules }
 import random
+import /tests/helpers { numbered_names, with_trials }
 
 // Each candidate's mean is `step` above that of the one before it.
 fn hold(candidates: Size, winners: Size, step: F64, margin: F64 = 0.0) -> Outcome {
-  rules = Rules {
-    worst_score: 0.0,
-    best_score: 1.0,
-    winners,
-    margin,
-    budget: Budget { trials: 1_000_000 },
-  }
-
-  var race = Race.new(List.filled_by(candidates, n => "c{n}"), rules), rng = random.new(1)
+  rules = Rules { ..with_trials(1_000_000), winners, margin }
+  var race = Race.new(numbered_names(candidates), rules), rng = random.new(1)
   race.run(trial => step * F64(trial.candidate) + 0.1 * rng.float())
   race.outcome()
 }
 
-// Half of the candidates tie, and the rest lose to all of those. Then the tied ones are withdrawn,
-// until the last is left to win.
-fn withdraw_from_tie(candidates: Size) -> Outcome {
-  rules = Rules { worst_score: 0.0, best_score: 1.0, budget: Budget { trials: 30 * candidates } }
-  var race = Race.new(List.filled_by(candidates, n => "c{n}"), rules)
+// Half of the candidates tie, and each of the rest loses and names all of those as rivals.
+fn half_tied(candidates: Size) -> Race {
+  var race = Race.new(numbered_names(candidates), with_trials(30 * candidates))
   race.run(trial => F64(trial.candidate % 2))
+  race
+}
+
+// The tied ones are withdrawn, until the last is left to win.
+fn withdraw_from_tie(candidates: Size) -> Outcome {
+  var race = half_tied(candidates)
   for candidate in 1..candidates - 1 by 2 { race.withdraw(candidate) }
   race.outcome()
 }
 
-// Half of the candidates tie, and each of the rest names all of those as rivals. Withdrawing the
-// tied ones together has to take far less time than withdrawing them in turn, whatever the machine.
+// Withdrawing the tied ones together has to take far less time than withdrawing them in turn,
+// whatever the machine.
 fn check_withdrawing_together(candidates: Size) {
-  rules = Rules { worst_score: 0.0, best_score: 1.0, budget: Budget { trials: 30 * candidates } }
-  var together = Race.new(List.filled_by(candidates, n => "c{n}"), rules)
-  together.run(trial => F64(trial.candidate % 2))
-  var in_turn = copy together
+  var together = half_tied(candidates), in_turn = copy together
   group = together.outcome().unresolved[1..].reversed()
 
   start = Clock.monotonic()
