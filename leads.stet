@@ -1,6 +1,7 @@
 // Confidence bounds on how far each candidate is ahead of each other one.
 
 import ./floor { Floor, lower_bound, total_of }
+import ./order { is_ascending }
 
 // How much better one candidate's score is than a rival's on average, in the scores' own units. A
 // positive lead is in the candidate's favor, even if lower scores are better.
@@ -47,9 +48,7 @@ pub fn Leads.add_case(edit self, runners: [Size], scores: [F64]) {
   require runners.size == scores.size
   proved require every runner in runners { runner < @candidates() }
   proved require every a: Size, b: Size { @cases(a, b) < Size.largest() }
-  proved require every j in 0..runners.size {
-    every i in 0..j { runners[i] < runners[j] }
-  }
+  proved require is_ascending(runners)
 
   claim every a: Size, b: Size {
     @cases(a, b) == (old self).cases(a, b) + Int(a != b and runners.has(a) and runners.has(b))

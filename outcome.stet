@@ -44,11 +44,13 @@ fn Outcome.lines(self) -> List<Text> {
   claim result.size >= 1 and result[0].size >= "Decided".size
   claim result[0].starts_with("Decided") == (@state == :decided)
   claim every decision in @winners + @losers {
-    every evidence in decision.evidence { result.has("  {describe(evidence, @names)}") }
+    every evidence in decision.evidence { result.has("  {describe_evidence(evidence, @names)}") }
   }
 
   claim every decision in @winners + @losers {
-    every winner in decision.earlier_winners { result.has("  {describe_win(winner, @names)}") }
+    every winner in decision.earlier_winners {
+      result.has("  {describe_earlier_winner(winner, @names)}")
+    }
   }
 
   claim every candidate in @withdrawn { result.has(describe_withdrawal(candidate, @names)) }
@@ -60,17 +62,21 @@ fn Outcome.lines(self) -> List<Text> {
   decisions = @winners + @losers
   for at, decision in decisions {
     invariant every earlier in decisions[..at] {
-      every evidence in earlier.evidence { lines.has("  {describe(evidence, @names)}") }
+      every evidence in earlier.evidence { lines.has("  {describe_evidence(evidence, @names)}") }
     }
 
     invariant every earlier in decisions[..at] {
-      every winner in earlier.earlier_winners { lines.has("  {describe_win(winner, @names)}") }
+      every winner in earlier.earlier_winners {
+        lines.has("  {describe_earlier_winner(winner, @names)}")
+      }
     }
 
     lines.push(describe_verdict(decision, @names))
     if decision.rivals_needed == 0 { lines.push("  every losing place was filled") }
-    for evidence in decision.evidence { lines.push("  {describe(evidence, @names)}") }
-    for winner in decision.earlier_winners { lines.push("  {describe_win(winner, @names)}") }
+    for evidence in decision.evidence { lines.push("  {describe_evidence(evidence, @names)}") }
+    for winner in decision.earlier_winners {
+      lines.push("  {describe_earlier_winner(winner, @names)}")
+    }
   }
 
   lines + @withdrawn.map(candidate => describe_withdrawal(candidate, @names)) + @unresolved_lines()
@@ -101,7 +107,7 @@ fn describe_verdict(decision: Decision, names: [Text]) -> Text {
   "{decision.verdict.name}{mark}: {printed(names[decision.candidate])}"
 }
 
-fn describe(evidence: Evidence, names: [Text]) -> Text {
+fn describe_evidence(evidence: Evidence, names: [Text]) -> Text {
   lead = evidence.lead
   ahead = printed(names[evidence.ahead])
   behind = printed(names[evidence.behind])
@@ -114,7 +120,7 @@ fn describe(evidence: Evidence, names: [Text]) -> Text {
   "{bounds}, from {lead.cases.with_noun("case", "cases")}"
 }
 
-fn describe_win(winner: Size, names: [Text]) -> Text {
+fn describe_earlier_winner(winner: Size, names: [Text]) -> Text {
   "{printed(names[winner])} had already won a place"
 }
 

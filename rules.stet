@@ -79,13 +79,13 @@ pub fn Rules.allows(self, score: F64) -> Bool {
 }
 
 pub spec fn Rules.make_sense_for(self, names: [Text]) -> Bool {
-  width = @best_score - @worst_score
+  span = @best_score - @worst_score
   1 <= @winners <= names.size
-    and width.is_finite()
-    and width.abs() >= F64.smallest_normal()
+    and span.is_finite()
+    and span.abs() >= F64.smallest_normal()
     and 0.0 < @confidence < 1.0
     and @cases_at_once >= 1
-    and 0.0 <= @margin < width.abs()
+    and 0.0 <= @margin < span.abs()
     and every j in 0..names.size {
       every i in 0..j { names[i] != names[j] }
     }

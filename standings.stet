@@ -4,6 +4,7 @@
 part proofs/standings
 
 import ./leads { Lead, Leads }
+import ./order { is_ascending }
 
 // A gap has to work as a margin, and a margin of 0 means none. This is the next F64 above that.
 const smallest_gap = 5e-324
@@ -632,12 +633,6 @@ pub spec fn Standings.could_lead(self, leaders: [Size]) -> Bool {
   leaders.size == @places - tally(@verdicts, :won)
     and (every leader in leaders { leader < @verdicts.size and @verdicts[leader] is none })
     and is_ascending(leaders)
-}
-
-pub spec fn is_ascending(candidates: [Size]) -> Bool {
-  every j in 0..candidates.size {
-    every i in 0..j { candidates[i] < candidates[j] }
-  }
 }
 
 // A margin decides nobody unless it settles the whole race. This is only false partway through

@@ -4,6 +4,7 @@
 // three candidates in a circle if each pair were judged by its own differences.
 
 import math { ExactSum }
+import ./order { is_ascending }
 
 pub type Totals {
   // It's -1 if lower scores are better, so that a higher total always is.
@@ -40,14 +41,10 @@ pub fn Totals.add_case(edit self, runners: [Size], scores: [F64]) {
 pub fn Totals.best(self, runners: [Size], count: Size) -> List<Size> {
   proved require count <= runners.size
   proved require every runner in runners { runner < @candidates() }
-  proved require every j in 0..runners.size {
-    every i in 0..j { runners[i] < runners[j] }
-  }
+  proved require is_ascending(runners)
 
   claim result.size == count and every runner in result { runners.has(runner) }
-  claim every j in 0..result.size {
-    every i in 0..j { result[i] < result[j] }
-  }
+  claim is_ascending(result)
 
   var ranked = copy runners
   ranked.sort_with((a, b) => @totals[a].exceeds(@totals[b]))

@@ -46,9 +46,7 @@ proof fn rivals_take_places(
     0 <= rival < truth.size and truth[rival] == verdict and verdicts[rival] != verdict
   }
 
-  require every j in 0..rivals.size {
-    every i in 0..j { rivals[i] < rivals[j] }
-  }
+  require is_ascending(rivals)
 
   claim tally(verdicts, verdict) + rivals.size <= truth.count(each => each == verdict)
 
