@@ -92,7 +92,7 @@ pub type Race {
       is_from_scores(item.lead, item.ahead, item.behind, @ledger, @rules, @names.size)
     }
   }
-  claim @standings.is_whole()
+  claim @standings.margin_decided_all_or_none()
   claim 0.0 <= @margin < span_of(@rules).abs()
   // These two keep a race from stalling.
   claim @rules.cases_at_once >= 1
@@ -154,7 +154,7 @@ pub type Race {
 
 // A candidate's number is its position in names.
 pub fn Race.new(names: [Text], rules: Rules) -> Race fails BadRules {
-  claim never panics except [Race.settle]
+  claim never panics except [Race.decide_exactly]
   claim terminates
   claim succeeds == rules.make_sense_for(names)
   claim if succeeds {
@@ -185,7 +185,7 @@ pub fn Race.new(names: [Text], rules: Rules) -> Race fails BadRules {
     compared: 0,
   }
 
-  race.settle()  // If there's a place for everyone, no trial is needed.
+  race.decide_exactly()  // If there's a place for everyone, no trial is needed.
   race
 }
 
@@ -226,7 +226,7 @@ pub fn Race.report(edit self, trial: Trial, score: F64) fails Refusal {
   spec best = (old @rules).best_score
   spec is_in_range = worst <= score <= best or best <= score <= worst
 
-  claim never panics except [Race.settle]
+  claim never panics except [Race.decide_exactly]
   claim terminates
   claim succeeds
     == (is_in_range and (old @ledger).was_asked(trial) and not (old @ledger).is_scored(trial))
@@ -281,7 +281,7 @@ pub fn Race.pending(self) -> List<Trial> {
     every trial in result { trial.case < cases }
   }
 
-  // A case may settle a candidate, and so make its later trials needless.
+  // A case may decide a candidate, and so make its later trials needless.
   claim ledger.is_in_case_order(result)
 
   @ledger.awaited(@standings.survivors(), @compared)
@@ -342,7 +342,7 @@ pub fn Race.set_margin(edit self, margin: F64) fails BadRules {
 // Takes an unresolved candidate out of the race, which goes on for the best of the others. Its
 // trials stay charged. It's refused if a loser would be left with fewer rivals than it needed.
 pub fn Race.withdraw(edit self, candidate: Int) fails BadWithdrawal {
-  claim never panics except [Race.settle]
+  claim never panics except [Race.decide_exactly]
   claim terminates
   claim if (old @standings).has_losing_place() {
     succeeds == (old @standings).can_withdraw(candidate) and not (fails :too_few_left(_))
@@ -364,7 +364,7 @@ pub fn Race.withdraw(edit self, candidate: Int) fails BadWithdrawal {
 // Withdraws all of these candidates, or none of them. Each is checked in turn, as if those before
 // it were gone, and nothing is decided until they all are. So none of them can win meanwhile.
 pub fn Race.withdraw_together(edit self, candidates: [Int]) fails BadWithdrawal {
-  claim never panics except [Race.settle]
+  claim never panics except [Race.decide_exactly]
   claim terminates
   claim succeeds == (old @standings).can_withdraw_together(candidates)
   claim if (old @standings).has_losing_place() and candidates.size == 1 {
@@ -381,7 +381,7 @@ pub fn Race.withdraw_together(edit self, candidates: [Int]) fails BadWithdrawal 
 
   if candidates.is_empty() { return }
   @standings.withdraw(candidates)
-  @settle()
+  @decide_exactly()
   @try_margin()
   @catch_up()
 }
@@ -568,7 +568,7 @@ fn Race.first_pending(self) -> Trial? {
 
 // Compares each case that all the survivors have completed, and makes the decisions that it allows.
 fn Race.catch_up(edit self) {
-  claim never panics except [Race.settle]
+  claim never panics except [Race.decide_exactly]
   claim terminates
   claim @is_up_to_date() and @has_only_advanced(old self)
   claim if (old @standings).has_losing_place() { @standings.has_losing_place() }
@@ -576,7 +576,7 @@ fn Race.catch_up(edit self) {
   while @compare_next_case() {
     decreases @ledger.spent - @compared
 
-    @settle()
+    @decide_exactly()
     @try_margin()
   }
 }
@@ -603,12 +603,12 @@ fn Race.compare_next_case(edit self) -> Bool {
 
 // `never panics` makes an exception of this. The prover checks the closure for any two numbers, so
 // it can't see that it's only given candidates.
-fn Race.settle(edit self) {
+fn Race.decide_exactly(edit self) {
   claim terminates
   claim identical(self, Race { ..old self, standings: @standings })
   claim @has_only_advanced(old self) and @standings.has_losing_place()
 
-  @standings.settle((candidate, rival) => @leads.get(candidate, rival))
+  @standings.decide_exactly((candidate, rival) => @leads.get(candidate, rival))
 }
 
 fn Race.try_margin(edit self) {

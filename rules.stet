@@ -4,7 +4,7 @@ import ./ledger { Budget }
 
 pub data Rules {
   // The range that every score lies in. If lower scores are better, best_score is the lower one.
-  // A narrower range settles the race sooner.
+  // A narrower range decides the race sooner.
   worst_score: F64,
   best_score: F64,
   budget: Budget,

@@ -144,7 +144,7 @@ pub fn Standings.survivors(self) -> List<Size> {
 }
 
 // Takes all of these survivors out of the race, or none of them. Each is checked as if those before
-// it were gone. The standings then have to be settled again.
+// it were gone. `decide_exactly` then has to be called again.
 pub fn Standings.withdraw(edit self, numbers: [Int]) fails BadWithdrawal {
   claim if succeeds {
     identical(self, Standings { ..old self, verdicts: @verdicts, withdrawn: @withdrawn })
@@ -235,11 +235,11 @@ fn Decision.has_ahead(self, candidate: Size) -> Bool {
 }
 
 // Makes every decision that the bounds allow. lead(a, b) is a's lead over b.
-pub fn Standings.settle(edit self, lead: pure fn(Size, Size) -> Lead) {
-  proved require @is_whole()
+pub fn Standings.decide_exactly(edit self, lead: pure fn(Size, Size) -> Lead) {
+  proved require @margin_decided_all_or_none()
 
   claim @places == old @places and @verdicts.size == old @verdicts.size
-  claim identical(@margin, old @margin) and @is_whole()
+  claim identical(@margin, old @margin) and @margin_decided_all_or_none()
   claim if (old self).survivors().is_empty() { identical(self, old self) }
   claim every i, verdict in old @verdicts { verdict is none or @verdicts[i] == verdict }
   claim is_start_of(old @decisions, @decisions)
@@ -264,9 +264,13 @@ pub fn Standings.settle(edit self, lead: pure fn(Size, Size) -> Lead) {
 // Decides the race for the leaders, if no other survivor could be better than any of them by more
 // than the margin.
 pub fn Standings.settle_within(edit self, margin: F64, leaders: [Size], leads: Leads) {
-  proved require @could_lead(leaders), leads.candidates() == @verdicts.size, @is_whole()
+  proved require @could_lead(leaders),
+    leads.candidates() == @verdicts.size,
+    @margin_decided_all_or_none()
 
-  claim @places == old @places and @verdicts.size == old @verdicts.size and @is_whole()
+  claim @places == old @places
+    and @verdicts.size == old @verdicts.size
+    and @margin_decided_all_or_none()
   claim is_start_of(old @decisions, @decisions)
   claim cite_from(old @decisions.size, @decisions, (a, b) => leads.get(a, b))
   claim @withdrawn == old @withdrawn and name_none_of(@withdrawn, old @decisions.size, @decisions)
@@ -410,9 +414,9 @@ fn Standings.survivors_besides(self, leaders: [Size]) -> List<Size> {
 }
 
 fn Standings.sweep(edit self, verdict: Verdict, lead: pure fn(Size, Size) -> Lead) {
-  proved require @is_whole()
+  proved require @margin_decided_all_or_none()
 
-  claim identical(@margin, old @margin) and @is_whole()
+  claim identical(@margin, old @margin) and @margin_decided_all_or_none()
   claim is_start_of(old @decisions, @decisions) and cite_from(old @decisions.size, @decisions, lead)
   claim @withdrawn == old @withdrawn and name_none_of(@withdrawn, old @decisions.size, @decisions)
   claim if @decisions.size == old @decisions.size {
@@ -437,9 +441,9 @@ fn Standings.try_to_decide(
   verdict: Verdict,
   lead: pure fn(Size, Size) -> Lead,
 ) {
-  proved require candidate < @verdicts.size, @is_whole()
+  proved require candidate < @verdicts.size, @margin_decided_all_or_none()
 
-  claim identical(@margin, old @margin) and @is_whole()
+  claim identical(@margin, old @margin) and @margin_decided_all_or_none()
   claim is_start_of(old @decisions, @decisions) and cite_from(old @decisions.size, @decisions, lead)
   claim @withdrawn == old @withdrawn and name_none_of(@withdrawn, old @decisions.size, @decisions)
 
@@ -454,7 +458,7 @@ fn Standings.try_to_decide(
       truth[candidate] == verdict
     }
   } by {
-    enough_rivals_settle_it(@verdicts, @places, candidate, verdict, evidence, truth)
+    enough_rivals_make_it_right(@verdicts, @places, candidate, verdict, evidence, truth)
   }
 
   earlier_winners = if verdict == :lost { @winners() } else { [] }
@@ -580,8 +584,8 @@ pub spec fn name_none_of(gone: [Size], first: Int, decisions: [Decision]) -> Boo
   }
 }
 
-// If anyone is still racing, someone still has to lose. This is only false until `settle` is
-// called.
+// If anyone is still racing, someone still has to lose. This is only false until
+// `decide_exactly` is called.
 pub spec fn Standings.has_losing_place(self) -> Bool {
   tally(@verdicts, :lost) < @verdicts.size - @places
     or every verdict in @verdicts { verdict is not none }
@@ -637,7 +641,7 @@ pub spec fn Standings.could_lead(self, leaders: [Size]) -> Bool {
 
 // A margin decides nobody unless it settles the whole race. This is only false partway through
 // `settle_within`.
-pub spec fn Standings.is_whole(self) -> Bool {
+pub spec fn Standings.margin_decided_all_or_none(self) -> Bool {
   @margin is none or every verdict in @verdicts { verdict is not none }
 }
 

@@ -2,56 +2,56 @@ import random
 
 // Each pair (a, b) says that a is clearly ahead of b.
 fn Standings.learn(edit self, clear: [(Size, Size)]) {
-  @settle((a, b) => {
+  @decide_exactly((a, b) => {
     Lead { cases: 9, mean: 0.5, low: if clear.has((a, b)) { 0.25 } else { 0.0 }, high: 1.0 }
   })
 }
 
-fn settled(candidates: Size, places: Size, clear: [(Size, Size)]) -> Standings {
+fn decided(candidates: Size, places: Size, clear: [(Size, Size)]) -> Standings {
   var standings = Standings.new(candidates, places)
   standings.learn(clear)
   standings
 }
 
-expect settled(3, 1, []).survivors() == [0, 1, 2]
-expect settled(2, 2, []).verdicts == [:won, :won]
+expect decided(3, 1, []).survivors() == [0, 1, 2]
+expect decided(2, 2, []).verdicts == [:won, :won]
 
 test "one clear rival drops a candidate from a race for one place" {
   lead = Lead { cases: 9, mean: 0.5, low: 0.25, high: 1.0 }
   evidence: List<Evidence> = [Evidence { ahead: 2, behind: 1, lead }]
-  expect settled(3, 1, [(2, 1)]).decisions
+  expect decided(3, 1, [(2, 1)]).decisions
     == [Decision { candidate: 1, verdict: :lost, rivals_needed: 1, evidence }]
 }
 
 test "it takes two rivals in a race for two places" {
-  expect settled(4, 2, [(0, 3)]).survivors() == [0, 1, 2, 3]
-  expect settled(4, 2, [(0, 3), (1, 3)]).verdicts == [none, none, none, :lost]
+  expect decided(4, 2, [(0, 3)]).survivors() == [0, 1, 2, 3]
+  expect decided(4, 2, [(0, 3), (1, 3)]).verdicts == [none, none, none, :lost]
 }
 
 test "a candidate that's ahead of enough rivals wins early" {
-  expect settled(4, 2, [(0, 2), (0, 3)]).verdicts == [:won, none, none, none]
+  expect decided(4, 2, [(0, 2), (0, 3)]).verdicts == [:won, none, none, none]
 }
 
 test "a rival that has already won doesn't fill a second place" {
-  var standings = settled(3, 2, [(0, 2)])
+  var standings = decided(3, 2, [(0, 2)])
   standings.learn([(0, 2), (0, 1)])
   expect standings.verdicts == [:won, none, none]
 }
 
 test "a rival that has been dropped still counts against those behind it" {
-  expect settled(3, 1, [(0, 1), (1, 2)]).verdicts == [:won, :lost, :lost]
+  expect decided(3, 1, [(0, 1), (1, 2)]).verdicts == [:won, :lost, :lost]
 }
 
 test "the last place isn't given while a loser has no rival to name" {
-  expect settled(3, 2, [(0, 2), (1, 0)]).verdicts == [:won, none, none]
+  expect decided(3, 2, [(0, 2), (1, 0)]).verdicts == [:won, none, none]
 }
 
 test "bounds that contradict each other still leave a winner" {
-  expect settled(3, 1, [(0, 1), (1, 2), (2, 0)]).verdicts == [:lost, :lost, :won]
+  expect decided(3, 1, [(0, 1), (1, 2), (2, 0)]).verdicts == [:lost, :lost, :won]
 }
 
 // The true order is 0, 1, 2, 3, with each rotation of it, and any of its six facts may be known.
-test "true bounds never lead to a wrong decision, and all of them settle the race" {
+test "true bounds never lead to a wrong decision, and all of them decide the race" {
   places = Size(each(1..=4))
   shift = each(0..4)
   order = List.filled_by(4, rank => Size((rank + shift) % 4))
@@ -63,7 +63,7 @@ test "true bounds never lead to a wrong decision, and all of them settle the rac
       if ((known >> bit) & 1) == 1 { clear.push(fact) }
     }
 
-    var standings = settled(4, places, clear)
+    var standings = decided(4, places, clear)
     for candidate, verdict in standings.verdicts {
       expect verdict is none or verdict == truth[candidate]
     }
@@ -103,7 +103,7 @@ test "each decision names all its rivals and earlier winners, and none that the 
 ) {
   places = Size(each(1..=6))
   clear = pairs.map(((a, b)) => (Size(a), Size(b)))
-  standings = settled(7, places, clear)
+  standings = decided(7, places, clear)
   var verdicts = List<Verdict?>.filled(7, none), accepted = List<Size>()
   for made in standings.decisions {
     (rivals, needed) = plain_case_for(made.candidate, made.verdict, verdicts, places, clear)
@@ -125,15 +125,15 @@ test "each decision names all its rivals and earlier winners, and none that the 
 }
 
 test "a candidate is dropped as soon as a new winner leaves too few places for it" {
-  expect settled(4, 2, [(0, 1), (0, 2), (1, 3)]).verdicts == [:won, none, none, :lost]
+  expect decided(4, 2, [(0, 1), (0, 2), (1, 3)]).verdicts == [:won, none, none, :lost]
 }
 
 test "a winner is named by a loser that it made due, though the same bounds decided both" {
-  expect settled(4, 2, [(0, 1), (0, 2), (1, 3)]).decisions[1].earlier_winners == [0]
+  expect decided(4, 2, [(0, 1), (0, 2), (1, 3)]).decisions[1].earlier_winners == [0]
 }
 
 test "a withdrawal leaves one losing place fewer, and the same winning places" {
-  var standings = settled(4, 2, [(0, 1)])
+  var standings = decided(4, 2, [(0, 1)])
   standings.withdraw([3])
   expect standings.open_places(:won) == 2 and standings.open_places(:lost) == 1
   expect standings.survivors() == [0, 1, 2] and standings.decisions.is_empty()
@@ -144,14 +144,14 @@ test "a withdrawal leaves one losing place fewer, and the same winning places" {
 
 test "a withdrawn candidate isn't a rival, whether it's ahead or behind" {
   (places, pair) = each((Size(1), (Size(3), Size(0))), (Size(2), (Size(0), Size(3))))
-  var standings = settled(4, places, [])
+  var standings = decided(4, places, [])
   standings.withdraw([3])
   standings.learn([pair])
   expect standings.decisions.is_empty()
 }
 
 test "a withdrawal that's refused says why, and changes nothing" {
-  var standings = settled(5, 2, [(0, 1), (0, 2), (0, 3), (2, 1)])
+  var standings = decided(5, 2, [(0, 1), (0, 2), (0, 3), (2, 1)])
   standings.withdraw([4])
   before = standings
   (number, reason, text) = each(
@@ -184,7 +184,7 @@ test "true bounds never lead to a wrong decision among those that aren't withdra
       if ((known >> bit) & 1) == 1 { clear.push(fact) }
     }
 
-    var standings = settled(5, places, clear)
+    var standings = decided(5, places, clear)
     for number in [first, (first + 1 + known % 4) % 5] {
       standings.withdraw([number]) catch _ { continue }
       standings.learn(clear)
@@ -197,7 +197,7 @@ test "true bounds never lead to a wrong decision among those that aren't withdra
 }
 
 test "a loser's rivals can be withdrawn while it has some to spare" {
-  var standings = settled(5, 1, [(0, 4), (1, 4), (2, 4)])
+  var standings = decided(5, 1, [(0, 4), (1, 4), (2, 4)])
   standings.withdraw([2])
   standings.withdraw([0])
   expect standings.withdraw([1]) fails :needed_as_rival(1, 4)
@@ -205,7 +205,7 @@ test "a loser's rivals can be withdrawn while it has some to spare" {
 }
 
 test "the rivals that a winner was ahead of can all be withdrawn" {
-  var standings = settled(4, 2, [(0, 1), (0, 2)])
+  var standings = decided(4, 2, [(0, 1), (0, 2)])
   standings.withdraw([1])
   standings.withdraw([2])
   standings.learn([])
@@ -224,7 +224,7 @@ test "after a withdrawal, the decisions are those of a race that never had the c
   places = Size(each(1..=6))
   gone = Size(seat)
   clear = pairs.map(((a, b)) => (Size(a), Size(b)))
-  var standings = settled(7, places, [])
+  var standings = decided(7, places, [])
   standings.withdraw([gone])
   standings.learn(clear)
 
@@ -241,21 +241,21 @@ test "after a withdrawal, the decisions are those of a race that never had the c
     }),
     earlier_winners: made.earlier_winners.map(winner => renumbered(winner, gone)),
   })
-    == settled(
+    == decided(
       6,
       places,
       others.map(((a, b)) => (renumbered(a, gone), renumbered(b, gone))),
     ).decisions
 }
 
-test "the last losing place can only be taken once, even before the standings are settled again" {
-  var standings = settled(2, 1, [])
+test "the last losing place can only be taken once, even before the next decisions are made" {
+  var standings = decided(2, 1, [])
   standings.withdraw([0])
   expect standings.withdraw([1]) fails :too_few_left(1)
 }
 
 test "losers don't count among those that are left, even if their bounds go in a circle" {
-  var standings = settled(5, 1, [(0, 1), (1, 2), (2, 0)])
+  var standings = decided(5, 1, [(0, 1), (1, 2), (2, 0)])
   expect standings.withdraw([3, 4]) fails :too_few_left(4)
 }
 
@@ -292,7 +292,7 @@ test "a group is refused for the first reason that applies to the first that can
   stray: AnyNumber,
   seed: u32,
 ) {
-  start = settled(7, Size(each(1..=4)), pairs.map(((a, b)) => (Size(a), Size(b))))
+  start = decided(7, Size(each(1..=4)), pairs.map(((a, b)) => (Size(a), Size(b))))
   var rng = random.new(seed)
   for _ in 0..10 {
     var standings = copy start, numbers: List<Int> = [stray]

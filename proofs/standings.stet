@@ -5,7 +5,7 @@ part of standings
 // Suppose that a dropped candidate were a true winner. Then so would be all the rivals ahead of it.
 // With them, and those that have already won, there would be more winners than places. The same
 // goes for an accepted candidate that's a true loser.
-proof fn enough_rivals_settle_it(
+proof fn enough_rivals_make_it_right(
   verdicts: [Verdict?],
   places: Int,
   candidate: Int,
@@ -131,7 +131,7 @@ pub proof fn no_loser_is_far_ahead(
   spec decisions = standings.decisions
   spec verdicts = standings.verdicts
 
-  require standings.is_whole(), slack >= 0
+  require standings.margin_decided_all_or_none(), slack >= 0
   require is_possible(truth, verdicts.size, standings.places),
     leaves_out(truth, standings.withdrawn)
   require is_by_merit(truth, means, standings.withdrawn)

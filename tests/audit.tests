@@ -31,7 +31,7 @@ data Setup {
   unit: Unit,
 }
 
-// Generated numbers lean toward 0, so the budgets count down from sizes that settle most races.
+// Generated numbers lean toward 0, so the budgets count down from sizes that decide most races.
 fn Setup.rules(self) -> Rules {
   best_score = @unit.size * if @is_lowest_best { -10.0 } else { 10.0 }
   Rules {
