@@ -1,7 +1,7 @@
 // The result of a race, or of a race so far.
 
 import error
-import ./standings { Decision, Evidence }
+import ./decision { Decision, Evidence }
 
 // Only :decided means that all of the winners are known.
 pub type State = running | decided | out_of_trials | out_of_cases

@@ -12,26 +12,28 @@ pub module
 
 part proofs/race
 
+import ./decision
 import ./leads
 import ./ledger
 import ./outcome
 import ./rules
 import ./standings
 import ./totals
+import ./truths
 
 pub type BadRules = rules.BadRules
 pub type BadWithdrawal = standings.BadWithdrawal
 pub type Budget = ledger.Budget
 pub type BudgetLowered = ledger.BudgetLowered
-pub type Decision = standings.Decision
-pub type Evidence = standings.Evidence
+pub type Decision = decision.Decision
+pub type Evidence = decision.Evidence
 pub type Lead = leads.Lead
 pub type Outcome = outcome.Outcome
 pub type Refusal = ledger.Refusal
 pub type Rules = rules.Rules
 pub type State = outcome.State
 pub type Trial = ledger.Trial
-pub type Verdict = standings.Verdict
+pub type Verdict = decision.Verdict
 
 pub type Race {
   names: List<Text>,
@@ -107,11 +109,7 @@ pub type Race {
     @standings.withdrawn == old @standings.withdrawn
   }
   claim every pub method {
-    standings.name_none_of(
-      @standings.withdrawn,
-      old @standings.decisions.size,
-      @standings.decisions,
-    )
+    decision.name_none_of(@standings.withdrawn, old @standings.decisions.size, @standings.decisions)
   }
   // No score is changed.
   claim every pub method {
@@ -130,7 +128,7 @@ pub type Race {
   }
   // No decision is taken back, and no trial is forgotten.
   claim every pub method {
-    standings.is_start_of(old @standings.decisions, @standings.decisions) and every trial: Trial {
+    decision.is_start_of(old @standings.decisions, @standings.decisions) and every trial: Trial {
       not (old @ledger).was_asked(trial) or @ledger.was_asked(trial)
     }
   }
@@ -474,10 +472,10 @@ pub fn Race.outcome(self) -> Outcome {
   // Take any true verdicts for those that weren't withdrawn. If no cited bound contradicts them,
   // then neither does a decision that isn't marked as within the margin.
   claim every truth: [Verdict] {
-    if standings.is_possible(truth, @names.size, @rules.winners)
-        and standings.leaves_out(truth, result.withdrawn)
-        and standings.cite_only_truths(result.winners, truth, result.withdrawn)
-        and standings.cite_only_truths(result.losers, truth, result.withdrawn) {
+    if truths.is_possible(truth, @names.size, @rules.winners)
+        and truths.leaves_out(truth, result.withdrawn)
+        and truths.cite_only_truths(result.winners, truth, result.withdrawn)
+        and truths.cite_only_truths(result.losers, truth, result.withdrawn) {
       (every made in result.winners { made.is_within_margin or truth[made.candidate] == :won })
         and every made in result.losers { made.is_within_margin or truth[made.candidate] == :lost }
     }
@@ -514,8 +512,8 @@ pub fn Race.outcome(self) -> Outcome {
   Outcome {
     state: @state(),
     names: @names,
-    winners: @standings.decisions.filter(decision => decision.verdict == :won),
-    losers: @standings.decisions.filter(decision => decision.verdict == :lost),
+    winners: @standings.decisions.filter(made => made.verdict == :won),
+    losers: @standings.decisions.filter(made => made.verdict == :lost),
     withdrawn: @standings.withdrawn,
     unresolved: @standings.survivors(),
     trials: @ledger.spent,
@@ -646,8 +644,8 @@ spec fn Race.has_only_advanced(self, before: Race) -> Bool {
     and identical(@margin, before.margin)
     and identical(@ledger, before.ledger)
     and @standings.withdrawn == earlier.withdrawn
-    and standings.is_start_of(earlier.decisions, @standings.decisions)
-    and standings.name_none_of(earlier.withdrawn, earlier.decisions.size, @standings.decisions)
+    and decision.is_start_of(earlier.decisions, @standings.decisions)
+    and decision.name_none_of(earlier.withdrawn, earlier.decisions.size, @standings.decisions)
     and (identical(@standings.margin, earlier.margin)
       or (@margin > 0.0 and identical(@standings.margin, some(@margin))))
     and if earlier.survivors().is_empty() { identical(@standings, earlier) }

@@ -3,37 +3,19 @@
 
 part proofs/standings
 
+import ./decision {
+  Decision, Evidence, Verdict, are_clear, cite_from, is_evidence_for, is_start_of,
+  name_every_leader, name_none_of, winners_among,
+}
 import ./leads { Lead, Leads }
 import ./order { is_ascending }
+import ./truths {
+  are_right, cite_enough_truths, cite_only_truths, cite_true_bounds, fits, is_by_merit, is_possible,
+  leaves_out,
+}
 
 // A gap has to work as a margin, and a margin of 0 means none. This is the next F64 above that.
 const smallest_gap = 5e-324
-
-pub type Verdict = won | lost
-
-// Bounds that show one candidate to be better than another. In a decision that's within the margin,
-// they may only show that it's no more than the margin behind.
-pub data Evidence { ahead: Size, behind: Size, lead: Lead }
-
-// A loser is clearly behind enough rivals to fill the winning places that were still open, not
-// counting rivals that had already won. A winner is clearly ahead of enough rivals to fill the
-// losing places that were still open, not counting rivals that had already lost. Neither counts a
-// rival that had been withdrawn.
-//
-// If a margin settles the race, a loser's rivals are the leaders, and a winner needs none.
-pub data Decision {
-  candidate: Size,
-  verdict: Verdict,
-  // How many such rivals it took. This is 0 only for a winner, once all the losers are known.
-  rivals_needed: Size,
-  // Every such rival, in the candidates' order.
-  evidence: List<Evidence>,
-  // For a loser, the winners that were accepted before it was dropped, in the order of their
-  // acceptance. They had taken the winning places that weren't open. For a winner, it's empty.
-  earlier_winners: List<Size> = [],
-  // Whether it was the margin that decided this. If not, the verdict is exactly right.
-  is_within_margin: Bool = false,
-}
 
 // Why nobody was withdrawn. Each case begins with the first number that was refused.
 pub type BadWithdrawal =
@@ -212,26 +194,6 @@ pub fn Standings.withdraw(edit self, numbers: [Int]) fails BadWithdrawal {
 
   @verdicts = verdicts
   @withdrawn = gone
-}
-
-// How many of its rivals still count if these candidates are gone. For a winner they all do, since
-// it's the one that's ahead, and each rival that goes takes a losing place with it.
-fn Decision.rivals_besides(self, gone: [Size]) -> Int {
-  claim result == @count_rivals(gone)
-
-  @evidence.count(item => not gone.has(item.ahead))
-}
-
-// Whether its evidence puts this candidate ahead. It can search by halves, as that's in order.
-fn Decision.has_ahead(self, candidate: Size) -> Bool {
-  proved require every j in 0..@evidence.size {
-    every i in 0..j { @evidence[i].ahead <= @evidence[j].ahead }
-  }
-
-  claim result == any item in @evidence { item.ahead == candidate }
-
-  at = @evidence.partition_point(item => item.ahead < candidate)
-  at < @evidence.size and @evidence[at].ahead == candidate
 }
 
 // Makes every decision that the bounds allow. lead(a, b) is a's lead over b.
@@ -454,7 +416,7 @@ fn Standings.try_to_decide(
   prove every truth: [Verdict] {
     if is_possible(truth, @verdicts.size, @places)
         and agree_with(@verdicts, truth)
-        and evidence.count(item => item.fits(truth)) >= rivals_needed {
+        and evidence.count(item => fits(item, truth)) >= rivals_needed {
       truth[candidate] == verdict
     }
   } by {
@@ -564,26 +526,6 @@ spec fn Standings.clear_rivals(
   })
 }
 
-pub spec fn is_start_of(earlier: [Decision], later: [Decision]) -> Bool {
-  earlier.size <= later.size and identical(later[..earlier.size], earlier)
-}
-
-// The decisions from `first` on cite just what `lead` gives.
-spec fn cite_from(first: Int, decisions: [Decision], lead: pure fn(Size, Size) -> Lead) -> Bool {
-  every at, made in decisions {
-    at < first
-      or every item in made.evidence { identical(item.lead, lead(item.ahead, item.behind)) }
-  }
-}
-
-// The decisions from `first` on cite no bound on any of these candidates.
-pub spec fn name_none_of(gone: [Size], first: Int, decisions: [Decision]) -> Bool {
-  every at, made in decisions {
-    at < first
-      or every item in made.evidence { not gone.has(item.ahead) and not gone.has(item.behind) }
-  }
-}
-
 // If anyone is still racing, someone still has to lose. This is only false until
 // `decide_exactly` is called.
 pub spec fn Standings.has_losing_place(self) -> Bool {
@@ -622,14 +564,6 @@ spec fn are_marked_as_gone(before: [Verdict?], numbers: [Int], after: [Verdict?]
       after[candidate] == verdict
     }
   }
-}
-
-pub spec fn Decision.has_rivals_besides(self, gone: [Int]) -> Bool {
-  @count_rivals(gone) >= @rivals_needed
-}
-
-spec fn Decision.count_rivals(self, gone: [Int]) -> Int {
-  @evidence.count(item => not gone.has(item.ahead))
 }
 
 // They're different survivors, in order, and there's one for each winning place that's open.
@@ -673,148 +607,6 @@ spec fn Standings.has_decided_within(
     and is_start_of(before.decisions, @decisions)
     and @decisions.size == before.decisions.size + 1
     and @decisions[before.decisions.size].verdict == verdict
-}
-
-// Its rivals are just these, in this order.
-spec fn Decision.names(self, rivals: [Size]) -> Bool {
-  @evidence.size == rivals.size and every at, rival in rivals { @evidence[at].ahead == rival }
-}
-
-// If it's within the margin, it names just the rivals that it needed, and its bounds leave it no
-// more than the margin ahead of any of them. For a winner, those are none.
-pub spec fn Decision.keeps_to(self, margin: F64?) -> Bool {
-  not @is_within_margin
-    or (margin is some(most)
-      and @evidence.size == @rivals_needed
-      and (@verdict == :lost or @rivals_needed == 0)
-      and every item in @evidence { -item.lead.low <= most })
-}
-
-// Each loser within the margin names each winner within it as a rival.
-pub spec fn name_every_leader(decisions: [Decision]) -> Bool {
-  every loser in decisions {
-    every winner in decisions {
-      if loser.is_within_margin
-          and loser.verdict == :lost
-          and winner.is_within_margin
-          and winner.verdict == :won {
-        any item in loser.evidence { item.ahead == winner.candidate }
-      }
-    }
-  }
-}
-
-// It names as many rivals as it needed, which for a loser is at least one.
-pub spec fn Decision.is_supported(self, candidates: Int) -> Bool {
-  is_evidence_for(@evidence, @candidate, @verdict, candidates)
-    and (@is_within_margin or are_clear(@evidence))
-    and @evidence.size >= @rivals_needed
-    and (@verdict == :won or @rivals_needed >= 1)
-}
-
-// Each winning place is put down to an earlier winner or to a rival, and nobody is counted as both.
-pub spec fn Decision.accounts_for(self, places: Int) -> Bool {
-  @earlier_winners.size + @rivals_needed == places
-    and every item in @evidence { not @earlier_winners.has(item.ahead) }
-}
-
-pub spec fn winners_among(decisions: [Decision]) -> [Size] {
-  decisions.filter(made => made.verdict == :won).map(made => made.candidate)
-}
-
-spec fn are_clear(items: [Evidence]) -> Bool {
-  every item in items { item.lead.low > 0.0 }
-}
-
-// Each item compares the candidate with a different rival, in the verdict's direction.
-spec fn is_evidence_for(
-  items: [Evidence],
-  candidate: Int,
-  verdict: Verdict,
-  candidates: Int,
-) -> Bool {
-  (every item in items {
-    item.ahead != item.behind
-      and item.rival(verdict) < candidates
-      and candidate == if verdict == :won { item.ahead } else { item.behind }
-  })
-    and every j in 0..items.size {
-      every i in 0..j { items[i].rival(verdict) < items[j].rival(verdict) }
-    }
-}
-
-spec fn Evidence.rival(self, verdict: Verdict) -> Size {
-  if verdict == :won { @behind } else { @ahead }
-}
-
-// Whether this could be the right verdict for each candidate.
-pub spec fn is_possible(truth: [Verdict], candidates: Int, places: Int) -> Bool {
-  truth.size == candidates and truth.count(verdict => verdict == :won) == places
-}
-
-// The true winners are all among the candidates that weren't withdrawn.
-pub spec fn leaves_out(truth: [Verdict], withdrawn: [Size]) -> Bool {
-  every candidate in withdrawn { truth.get(candidate) == Verdict.lost }
-}
-
-// None of the decisions' bounds puts a true loser ahead of a true winner. Those of a decision
-// within the margin aren't asked about, and a withdrawn candidate may be ahead of anyone.
-pub spec fn cite_only_truths(decisions: [Decision], truth: [Verdict], withdrawn: [Size]) -> Bool {
-  every made in decisions {
-    made.is_within_margin
-      or every item in made.evidence { withdrawn.has(item.ahead) or item.fits(truth) }
-  }
-}
-
-// Each decision has as many bounds that fit the truth as it needed, or is within the margin.
-spec fn cite_enough_truths(decisions: [Decision], truth: [Verdict]) -> Bool {
-  every made in decisions {
-    made.is_within_margin or made.evidence.count(item => item.fits(truth)) >= made.rivals_needed
-  }
-}
-
-// Each decision that isn't within the margin has the true verdict.
-pub spec fn are_right(decisions: [Decision], truth: [Verdict]) -> Bool {
-  every made in decisions {
-    made.is_within_margin or truth.get(made.candidate) == made.verdict
-  }
-}
-
-// Whether the true verdicts go to the candidates with the best true means, of those that weren't
-// withdrawn. The means are whole numbers of a unit that can be as fine as you like, and higher is
-// better.
-pub spec fn is_by_merit(truth: [Verdict], means: [Int], withdrawn: [Size]) -> Bool {
-  truth.size == means.size and every a in 0..truth.size {
-    every b in 0..truth.size {
-      if truth[a] == :won and truth[b] == :lost and not withdrawn.any(gone => gone == b) {
-        means[a] >= means[b]
-      }
-    }
-  }
-}
-
-// Whether the true means bear out what the cited bounds say. `slack` is the margin in the means'
-// unit, and is 0 if no margin settled the race.
-pub spec fn cite_true_bounds(
-  decisions: [Decision],
-  margin: F64?,
-  means: [Int],
-  slack: Int,
-) -> Bool {
-  every made in decisions {
-    every item in made.evidence {
-      item.ahead < means.size
-        and item.behind < means.size
-        and (if item.lead.low > 0.0 { means[item.ahead] > means[item.behind] })
-        and if margin is some(most) and -item.lead.low <= most {
-          means[item.behind] - means[item.ahead] <= slack
-        }
-    }
-  }
-}
-
-spec fn Evidence.fits(self, truth: [Verdict]) -> Bool {
-  not (truth.get(@ahead) == Verdict.lost and truth.get(@behind) == Verdict.won)
 }
 
 spec fn agree_with(verdicts: [Verdict?], truth: [Verdict]) -> Bool {

@@ -12,17 +12,17 @@ pub proof fn no_loser_is_better_by_more_than_the_margin(
 ) {
   spec shown = race.outcome()
 
-  require standings.is_possible(truth, race.names.size, race.rules.winners),
-    standings.leaves_out(truth, shown.withdrawn)
-  require standings.is_by_merit(truth, means, shown.withdrawn)
+  require truths.is_possible(truth, race.names.size, race.rules.winners),
+    truths.leaves_out(truth, shown.withdrawn)
+  require truths.is_by_merit(truth, means, shown.withdrawn)
   require slack >= 0
-  require standings.cite_true_bounds(shown.winners, shown.margin, means, slack)
-  require standings.cite_true_bounds(shown.losers, shown.margin, means, slack)
+  require truths.cite_true_bounds(shown.winners, shown.margin, means, slack)
+  require truths.cite_true_bounds(shown.losers, shown.margin, means, slack)
 
   claim every loser in shown.losers {
     every winner in shown.winners { means[loser.candidate] - means[winner.candidate] <= slack }
   } by {
-    prove standings.cite_true_bounds(race.standings.decisions, race.standings.margin, means, slack)
+    prove truths.cite_true_bounds(race.standings.decisions, race.standings.margin, means, slack)
     standings.no_loser_is_far_ahead(race.standings, truth, means, slack, loser, winner)
   }
 }

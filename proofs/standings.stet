@@ -20,7 +20,7 @@ proof fn enough_rivals_make_it_right(
   require 0 <= candidate < verdicts.size, verdicts[candidate] is none
   require is_evidence_for(evidence, candidate, verdict, verdicts.size)
   require every item in evidence { verdicts[item.rival(verdict)] != other }
-  require evidence.count(item => item.fits(truth)) >= room - tally(verdicts, other)
+  require evidence.count(item => fits(item, truth)) >= room - tally(verdicts, other)
 
   claim truth[candidate] == verdict
 
@@ -29,7 +29,7 @@ proof fn enough_rivals_make_it_right(
       verdicts.with_item_at(candidate, some(other)),
       truth,
       other,
-      evidence.filter(item => item.fits(truth)).map(item => Int(item.rival(verdict))),
+      evidence.filter(item => fits(item, truth)).map(item => Int(item.rival(verdict))),
     )
   }
 }
