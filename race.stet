@@ -48,12 +48,12 @@ pub type Race {
   // taking whichever finished first would favor the quick cases.
   compared: Size,
 }
-  claim @ledger.scores.size == @names.size and @standings.verdicts.size == @names.size
+  claim @ledger.scores.size == @names.size and @standings.statuses.size == @names.size
   claim @leads.candidates() == @names.size and @standings.places == @rules.winners
   claim @totals.candidates() == @names.size
   // No bound, present or cited, rests on a case that either candidate hasn't completed.
-  claim every candidate, verdict in @standings.verdicts {
-    verdict is not none or @ledger.has_completed(candidate, @compared)
+  claim every candidate, status in @standings.statuses {
+    status != :racing or @ledger.has_completed(candidate, @compared)
   }
   claim every a in 0..@names.size {
     every b in 0..@names.size {
@@ -75,15 +75,15 @@ pub type Race {
     }
   }
   // No two survivors have skipped a case.
-  claim every a, a_verdict in @standings.verdicts {
-    every b, b_verdict in @standings.verdicts {
-      if a != b and a_verdict is none and b_verdict is none { @leads.cases(a, b) == @compared }
+  claim every a, a_status in @standings.statuses {
+    every b, b_status in @standings.statuses {
+      if a != b and a_status == :racing and b_status == :racing { @leads.cases(a, b) == @compared }
     }
   }
   // The survivors are asked for the same cases, and each gets a case before any gets the next.
-  claim every a, a_verdict in @standings.verdicts {
-    every b, b_verdict in @standings.verdicts {
-      if a_verdict is none and b_verdict is none {
+  claim every a, a_status in @standings.statuses {
+    every b, b_status in @standings.statuses {
+      if a_status == :racing and b_status == :racing {
         @ledger.scores[a].size <= @ledger.scores[b].size + 1
       }
     }
@@ -270,7 +270,7 @@ pub fn Race.pending(self) -> List<Trial> {
   claim every trial: Trial {
     if @ledger.was_asked(trial)
         and not @ledger.is_scored(trial)
-        and @standings.verdicts[trial.candidate] is none {
+        and @standings.statuses[trial.candidate] == :racing {
       result.has(trial)
     }
   }
@@ -324,8 +324,7 @@ pub fn Race.set_margin(edit self, margin: F64) fails BadRules {
     (margin != gap or succeeds)
       and if succeeds and margin >= gap {
         @state() == :decided and every candidate in (old self).outcome().unresolved {
-          (@standings.verdicts[candidate] == Verdict.won)
-            == (old self).outcome().leaders.has(candidate)
+          (@standings.statuses[candidate] == :won) == (old self).outcome().leaders.has(candidate)
         }
       } else {
         identical(@standings, old @standings)
@@ -501,9 +500,9 @@ pub fn Race.outcome(self) -> Outcome {
   }
 
   prove @standings.decisions.filter(made => made.verdict == :won).size
-    == standings.tally(@standings.verdicts, :won)
+    == standings.tally(@standings.statuses, :won)
   prove if @standings.survivors().is_empty() {
-    standings.tally(@standings.verdicts, :won) == @rules.winners
+    standings.tally(@standings.statuses, :won) == @rules.winners
   }
 
   leaders = @leaders()
@@ -630,9 +629,9 @@ fn Race.try_margin(edit self) {
 // The bounds have taken in every case that all the survivors have completed. A new race is up to
 // date, and each public method leaves it so.
 spec fn Race.is_up_to_date(self) -> Bool {
-  (every verdict in @standings.verdicts { verdict is not none })
-    or any candidate, verdict in @standings.verdicts {
-      verdict is none and not @ledger.is_scored(Trial { candidate, case: @compared })
+  (every status in @standings.statuses { status != :racing })
+    or any candidate, status in @standings.statuses {
+      status == :racing and not @ledger.is_scored(Trial { candidate, case: @compared })
     }
 }
 

@@ -14,12 +14,13 @@ import ./truths {
   leaves_out,
 }
 
+pub type Status = racing | won | lost | withdrawn
+
 pub type Standings {
   // How many candidates are to win.
   pub readonly places: Size,
-  // The kind of place that each candidate has taken, or none if it's still racing. One that's
-  // withdrawn takes a losing place with no decision, which leaves the others one fewer.
-  pub readonly verdicts: List<Verdict?>,
+  // Each candidate's, by its number.
+  pub readonly statuses: List<Status>,
   // Oldest first.
   pub readonly decisions: List<Decision>,
   // The margin that settled the race, if one did.
@@ -27,25 +28,26 @@ pub type Standings {
   // In the order of their withdrawal.
   pub readonly withdrawn: List<Size> = [],
 }
-  claim 1 <= @places <= @verdicts.size
-  claim tally(@verdicts, :won) <= @places and tally(@verdicts, :lost) <= @verdicts.size - @places
+  claim 1 <= @places <= @statuses.size
+  claim @to_win() >= 0 and @to_lose() >= 0
   // While anyone still has to lose, a winning place is open.
-  claim tally(@verdicts, :won) < @places or tally(@verdicts, :lost) == @verdicts.size - @places
-  // Each verdict has one decision or one withdrawal.
+  claim @to_win() > 0 or @to_lose() == 0
+  // Each winner and loser has one decision, and each withdrawn candidate is listed once.
   claim every candidate in @withdrawn {
-    candidate < @verdicts.size and @verdicts[candidate] == Verdict.lost
+    candidate < @statuses.size and @statuses[candidate] == :withdrawn
   }
   claim every made in @decisions {
-    made.candidate < @verdicts.size and @verdicts[made.candidate] == made.verdict
+    made.candidate < @statuses.size and @statuses[made.candidate] == status_for(made.verdict)
   }
-  claim every candidate, verdict in @verdicts {
+  claim every candidate, status in @statuses {
     @decisions.count(made => made.candidate == candidate)
         + @withdrawn.count(other => other == candidate)
-      == if verdict is none { 0 } else { 1 }
+      == if status == :racing { 0 } else { 1 }
   }
-  claim @decisions.count(made => made.verdict == :won) == tally(@verdicts, :won)
-  claim @decisions.size + @withdrawn.size == tally(@verdicts, :won) + tally(@verdicts, :lost)
-  claim every made in @decisions { made.is_supported(@verdicts.size) }
+  claim @decisions.count(made => made.verdict == :won) == tally(@statuses, :won)
+  claim @decisions.size == tally(@statuses, :won) + tally(@statuses, :lost)
+  claim @withdrawn.size == tally(@statuses, :withdrawn)
+  claim every made in @decisions { made.is_supported(@statuses.size) }
   // No withdrawal leaves a decision short of rivals.
   claim every made in @decisions { made.has_rivals_besides(@withdrawn) }
   // A loser names just the winners that came before it, and a winner names none.
@@ -59,10 +61,10 @@ pub type Standings {
   // Unless it's within the margin, a verdict can only be wrong if some decision has fewer true
   // bounds than the rivals that it needed.
   claim every truth: [Verdict] {
-    if is_possible(truth, @verdicts.size, @places)
+    if is_possible(truth, @statuses.size, @places)
         and leaves_out(truth, @withdrawn)
         and cite_enough_truths(@decisions, truth) {
-      if @margin is none { agree_with(@verdicts, truth) } else { are_right(@decisions, truth) }
+      if @margin is none { agree_with(@statuses, truth) } else { are_right(@decisions, truth) }
     }
   }
 
@@ -70,24 +72,27 @@ pub fn Standings.new(candidates: Size, places: Size) -> Standings {
   require 1 <= places <= candidates
 
   claim result.places == places
-    and result.verdicts.size == candidates
+    and result.statuses.size == candidates
     and result.decisions.is_empty()
     and result.margin is none
     and result.withdrawn.is_empty()
 
-  Standings { places, verdicts: List<Verdict?>.filled(candidates, none), decisions: [] }
+  Standings { places, statuses: List.filled(candidates, Status.racing), decisions: [] }
 }
 
 // The candidates that are still racing, in order.
 pub fn Standings.survivors(self) -> List<Size> {
-  claim every candidate in result { candidate < @verdicts.size and @verdicts[candidate] is none }
-  claim every candidate, verdict in @verdicts { verdict is not none or result.has(candidate) }
+  claim every candidate in result {
+    candidate < @statuses.size and @statuses[candidate] == :racing
+  }
+
+  claim every candidate, status in @statuses { status != :racing or result.has(candidate) }
   claim is_ascending(result)
-  claim result.size == @verdicts.size - tally(@verdicts, :won) - tally(@verdicts, :lost)
+  claim result.size == @to_win() + @to_lose()
 
   var survivors = List<Size>()
-  for candidate, verdict in @verdicts {
-    if verdict is none { survivors.push(candidate) }
+  for candidate, status in @statuses {
+    if status == :racing { survivors.push(candidate) }
   }
 
   survivors
@@ -98,19 +103,36 @@ fn Standings.winners(self) -> List<Size> {
   @decisions.filter_map(made => if made.verdict == :won { made.candidate } else { none })
 }
 
-// How many more candidates have to win, or to lose.
+// How many more candidates have to win, or to lose. Each withdrawal leaves one losing place fewer.
 pub fn Standings.open_places(self, verdict: Verdict) -> Int {
-  total = if verdict == :won { @places } else { @verdicts.size - @places }
-  total - @verdicts.count(other => other == verdict)
+  claim result == if verdict == :won { @to_win() } else { @to_lose() }
+
+  total = if verdict == :won { @places } else { @statuses.size - @withdrawn.size - @places }
+  total - @statuses.count(status => status == status_for(verdict))
+}
+
+fn status_for(verdict: Verdict) -> Status {
+  match verdict {
+    :won => :won
+    :lost => :lost
+  }
 }
 
 // The claims are written in terms of these definitions.
 
-pub spec fn tally(verdicts: [Verdict?], verdict: Verdict) -> Int {
-  verdicts.count(other => other == verdict)
+pub spec fn tally(statuses: [Status], status: Status) -> Int {
+  statuses.count(other => other == status)
 }
 
-spec fn agree_with(verdicts: [Verdict?], truth: [Verdict]) -> Bool {
-  verdicts.size == truth.size
-    and every i, verdict in verdicts { verdict is none or verdict == truth[i] }
+// How many of the survivors have to win, and how many have to lose.
+spec fn Standings.to_win(self) -> Int { @places - tally(@statuses, :won) }
+
+spec fn Standings.to_lose(self) -> Int {
+  @statuses.size - @places - tally(@statuses, :lost) - tally(@statuses, :withdrawn)
+}
+
+// Of those that are no longer racing, just the winners are true winners.
+spec fn agree_with(statuses: [Status], truth: [Verdict]) -> Bool {
+  statuses.size == truth.size
+    and every i, status in statuses { status == :racing or (status == :won) == (truth[i] == :won) }
 }

@@ -14,7 +14,7 @@ fn decided(candidates: Size, places: Size, clear: [(Size, Size)]) -> Standings {
 }
 
 expect decided(3, 1, []).survivors() == [0, 1, 2]
-expect decided(2, 2, []).verdicts == [:won, :won]
+expect decided(2, 2, []).statuses == [:won, :won]
 
 test "one clear rival drops a candidate from a race for one place" {
   lead = Lead { cases: 9, mean: 0.5, low: 0.25, high: 1.0 }
@@ -25,29 +25,29 @@ test "one clear rival drops a candidate from a race for one place" {
 
 test "it takes two rivals in a race for two places" {
   expect decided(4, 2, [(0, 3)]).survivors() == [0, 1, 2, 3]
-  expect decided(4, 2, [(0, 3), (1, 3)]).verdicts == [none, none, none, :lost]
+  expect decided(4, 2, [(0, 3), (1, 3)]).statuses == [:racing, :racing, :racing, :lost]
 }
 
 test "a candidate that's ahead of enough rivals wins early" {
-  expect decided(4, 2, [(0, 2), (0, 3)]).verdicts == [:won, none, none, none]
+  expect decided(4, 2, [(0, 2), (0, 3)]).statuses == [:won, :racing, :racing, :racing]
 }
 
 test "a rival that has already won doesn't fill a second place" {
   var standings = decided(3, 2, [(0, 2)])
   standings.learn([(0, 2), (0, 1)])
-  expect standings.verdicts == [:won, none, none]
+  expect standings.statuses == [:won, :racing, :racing]
 }
 
 test "a rival that has been dropped still counts against those behind it" {
-  expect decided(3, 1, [(0, 1), (1, 2)]).verdicts == [:won, :lost, :lost]
+  expect decided(3, 1, [(0, 1), (1, 2)]).statuses == [:won, :lost, :lost]
 }
 
 test "the last place isn't given while a loser has no rival to name" {
-  expect decided(3, 2, [(0, 2), (1, 0)]).verdicts == [:won, none, none]
+  expect decided(3, 2, [(0, 2), (1, 0)]).statuses == [:won, :racing, :racing]
 }
 
 test "bounds that contradict each other still leave a winner" {
-  expect decided(3, 1, [(0, 1), (1, 2), (2, 0)]).verdicts == [:lost, :lost, :won]
+  expect decided(3, 1, [(0, 1), (1, 2), (2, 0)]).statuses == [:lost, :lost, :won]
 }
 
 // The true order is 0, 1, 2, 3, with each rotation of it, and any of its six facts may be known.
@@ -56,7 +56,7 @@ test "true bounds never lead to a wrong decision, and all of them decide the rac
   shift = each(0..4)
   order = List.filled_by(4, rank => Size((rank + shift) % 4))
   facts = [(0, 1), (0, 2), (0, 3), (1, 2), (1, 3), (2, 3)].map(((a, b)) => (order[a], order[b]))
-  truth = List.filled_by(4, c => if order[..places].has(Size(c)) { Verdict.won } else { :lost })
+  truth = List.filled_by(4, c => if order[..places].has(Size(c)) { Status.won } else { :lost })
   for known in 0..64 {
     var clear = List<(Size, Size)>()
     for bit, fact in facts {
@@ -64,12 +64,12 @@ test "true bounds never lead to a wrong decision, and all of them decide the rac
     }
 
     var standings = decided(4, places, clear)
-    for candidate, verdict in standings.verdicts {
-      expect verdict is none or verdict == truth[candidate]
+    for candidate, status in standings.statuses {
+      expect status == :racing or status == truth[candidate]
     }
 
     standings.learn(facts)
-    expect standings.verdicts == truth.map(verdict => some(verdict))
+    expect standings.statuses == truth
     expect standings.decisions.all(made => made.verdict == :won or not made.evidence.is_empty())
   }
 }
@@ -125,7 +125,7 @@ test "each decision names all its rivals and earlier winners, and none that the 
 }
 
 test "a candidate is dropped as soon as a new winner leaves too few places for it" {
-  expect decided(4, 2, [(0, 1), (0, 2), (1, 3)]).verdicts == [:won, none, none, :lost]
+  expect decided(4, 2, [(0, 1), (0, 2), (1, 3)]).statuses == [:won, :racing, :racing, :lost]
 }
 
 test "a winner is named by a loser that it made due, though the same bounds decided both" {
@@ -135,6 +135,7 @@ test "a winner is named by a loser that it made due, though the same bounds deci
 test "a withdrawal leaves one losing place fewer, and the same winning places" {
   var standings = decided(4, 2, [(0, 1)])
   standings.withdraw([3])
+  expect standings.statuses == [:racing, :racing, :racing, :withdrawn]
   expect standings.open_places(:won) == 2 and standings.open_places(:lost) == 1
   expect standings.survivors() == [0, 1, 2] and standings.decisions.is_empty()
 
@@ -267,7 +268,7 @@ fn plain_refusal(standings: Standings, numbers: [Int]) -> BadWithdrawal? {
   losers = standings.decisions.filter(made => made.verdict == :lost)
   var gone = copy standings.withdrawn
   for number in numbers {
-    if not 0 <= number < standings.verdicts.size { return :no_such_candidate(number) }
+    if not 0 <= number < standings.statuses.size { return :no_such_candidate(number) }
     candidate = Size(number)
     if gone.has(candidate) { return :already_withdrawn(candidate) }
     if standings.winners().has(candidate) { return :already_won(candidate) }
@@ -279,7 +280,7 @@ fn plain_refusal(standings: Standings, numbers: [Int]) -> BadWithdrawal? {
       if rivals.size < loser.rivals_needed { return :needed_as_rival(candidate, loser.candidate) }
     }
 
-    left = standings.verdicts.size - losers.size - gone.size
+    left = standings.statuses.size - losers.size - gone.size
     if left < standings.places { return :too_few_left(candidate) }
   }
 

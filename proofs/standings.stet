@@ -6,7 +6,7 @@ part of standings
 // With them, and those that have already won, there would be more winners than places. The same
 // goes for an accepted candidate that's a true loser.
 proof fn enough_rivals_make_it_right(
-  verdicts: [Verdict?],
+  statuses: [Status],
   places: Int,
   candidate: Int,
   verdict: Verdict,
@@ -14,19 +14,23 @@ proof fn enough_rivals_make_it_right(
   truth: [Verdict],
 ) {
   spec other = opposite(verdict)
-  spec room = if other == :won { places } else { verdicts.size - places }
+  spec room = if other == :won { places } else { statuses.size - places }
 
-  require is_possible(truth, verdicts.size, places), agree_with(verdicts, truth)
-  require 0 <= candidate < verdicts.size, verdicts[candidate] is none
-  require is_evidence_for(evidence, candidate, verdict, verdicts.size)
-  require every item in evidence { verdicts[item.rival(verdict)] != other }
-  require evidence.count(item => fits(item, truth)) >= room - tally(verdicts, other)
+  require is_possible(truth, statuses.size, places), agree_with(statuses, truth)
+  require 0 <= candidate < statuses.size, statuses[candidate] == :racing
+  require is_evidence_for(evidence, candidate, verdict, statuses.size)
+  require every item in evidence {
+    statuses[item.rival(verdict)] != status_for(other)
+      and statuses[item.rival(verdict)] != :withdrawn
+  }
+
+  require evidence.count(item => fits(item, truth)) >= room - known_to_deserve(statuses, other)
 
   claim truth[candidate] == verdict
 
   if truth[candidate] == other {
     rivals_take_places(
-      verdicts.with_item_at(candidate, some(other)),
+      statuses.with_item_at(candidate, status_for(other)),
       truth,
       other,
       evidence.filter(item => fits(item, truth)).map(item => Int(item.rival(verdict))),
@@ -34,27 +38,30 @@ proof fn enough_rivals_make_it_right(
   }
 }
 
-// Those that have a verdict, and other candidates that deserve it, are no more than all who do.
-proof fn rivals_take_places(
-  verdicts: [Verdict?],
-  truth: [Verdict],
-  verdict: Verdict,
-  rivals: [Int],
-) {
-  require agree_with(verdicts, truth)
+// How many are known to deserve a verdict. A truth counts the withdrawn among its losers.
+spec fn known_to_deserve(statuses: [Status], verdict: Verdict) -> Int {
+  match verdict {
+    :won => tally(statuses, :won)
+    :lost => tally(statuses, :lost) + tally(statuses, :withdrawn)
+  }
+}
+
+// Those that are known to deserve a verdict, and survivors that do, are no more than all who do.
+proof fn rivals_take_places(statuses: [Status], truth: [Verdict], verdict: Verdict, rivals: [Int]) {
+  require agree_with(statuses, truth)
   require every rival in rivals {
-    0 <= rival < truth.size and truth[rival] == verdict and verdicts[rival] != verdict
+    0 <= rival < truth.size and truth[rival] == verdict and statuses[rival] == :racing
   }
 
   require is_ascending(rivals)
 
-  claim tally(verdicts, verdict) + rivals.size <= truth.count(each => each == verdict)
+  claim known_to_deserve(statuses, verdict) + rivals.size <= truth.count(each => each == verdict)
 
   decreases rivals.size
 
   if rivals.last() is some(last) {
     rivals_take_places(
-      verdicts.with_item_at(last, some(verdict)),
+      statuses.with_item_at(last, status_for(verdict)),
       truth,
       verdict,
       rivals[..rivals.size - 1],
@@ -66,7 +73,7 @@ proof fn rivals_take_places(
 pub proof fn true_bounds_make_right_decisions(standings: Standings, truth: [Verdict]) {
   spec gone = standings.withdrawn
 
-  require is_possible(truth, standings.verdicts.size, standings.places), leaves_out(truth, gone)
+  require is_possible(truth, standings.statuses.size, standings.places), leaves_out(truth, gone)
   require cite_only_truths(standings.decisions, truth, gone)
 
   claim are_right(standings.decisions, truth)
@@ -129,10 +136,10 @@ pub proof fn no_loser_is_far_ahead(
   winner: Decision,
 ) {
   spec decisions = standings.decisions
-  spec verdicts = standings.verdicts
+  spec statuses = standings.statuses
 
   require standings.margin_decided_all_or_none(), slack >= 0
-  require is_possible(truth, verdicts.size, standings.places),
+  require is_possible(truth, statuses.size, standings.places),
     leaves_out(truth, standings.withdrawn)
   require is_by_merit(truth, means, standings.withdrawn)
   require cite_true_bounds(decisions, standings.margin, means, slack)
@@ -157,9 +164,9 @@ pub proof fn no_loser_is_far_ahead(
   }
 
   if standings.margin is not none {
-    mistakes_come_in_pairs(verdicts, truth)
+    mistakes_come_in_pairs(statuses, truth)
     if truth[loser.candidate] == :won {
-      prove any i in 0..truth.size { verdicts[i] == Verdict.won and truth[i] == :lost }
+      prove any i in 0..truth.size { statuses[i] == :won and truth[i] == :lost }
       prove any made in decisions { made.verdict == :won and truth[made.candidate] == :lost }
     }
 
@@ -169,24 +176,23 @@ pub proof fn no_loser_is_far_ahead(
   }
 }
 
-// Once everyone has a verdict, wrong winners and wrong losers make up for each other.
-proof fn mistakes_come_in_pairs(verdicts: [Verdict?], truth: [Verdict]) {
-  spec surplus = tally(verdicts, :won) - truth.count(each => each == :won)
-  spec has_wrong_winner = any i in 0..truth.size {
-    verdicts[i] == Verdict.won and truth[i] == :lost
-  }
+// Once nobody is racing, wrong winners and wrong losers make up for each other.
+proof fn mistakes_come_in_pairs(statuses: [Status], truth: [Verdict]) {
+  spec surplus = tally(statuses, :won) - truth.count(each => each == :won)
+  spec has_wrong_winner = any i in 0..truth.size { statuses[i] == :won and truth[i] == :lost }
 
-  spec has_wrong_loser = any i in 0..truth.size { verdicts[i] == Verdict.lost and truth[i] == :won }
+  spec has_wrong_loser = any i in 0..truth.size { statuses[i] == :lost and truth[i] == :won }
 
-  require verdicts.size == truth.size, every verdict in verdicts { verdict is not none }
+  require statuses.size == truth.size, every status in statuses { status != :racing }
 
-  claim tally(verdicts, :won) + tally(verdicts, :lost) == verdicts.size
+  claim tally(statuses, :won) + tally(statuses, :lost) + tally(statuses, :withdrawn)
+    == statuses.size
   claim if not has_wrong_winner { surplus <= -Int(has_wrong_loser) }
   claim if not has_wrong_loser { surplus >= Int(has_wrong_winner) }
 
   decreases truth.size
 
   if truth.size > 0 {
-    mistakes_come_in_pairs(verdicts[..truth.size - 1], truth[..truth.size - 1])
+    mistakes_come_in_pairs(statuses[..truth.size - 1], truth[..truth.size - 1])
   }
 }

@@ -6,21 +6,21 @@ part of standings
 pub fn Standings.decide_exactly(edit self, lead: pure fn(Size, Size) -> Lead) {
   proved require @margin_decided_all_or_none()
 
-  claim @places == old @places and @verdicts.size == old @verdicts.size
+  claim @places == old @places and @statuses.size == old @statuses.size
   claim identical(@margin, old @margin) and @margin_decided_all_or_none()
   claim if (old self).survivors().is_empty() { identical(self, old self) }
-  claim every i, verdict in old @verdicts { verdict is none or @verdicts[i] == verdict }
+  claim every i, status in old @statuses { status == :racing or @statuses[i] == status }
   claim is_start_of(old @decisions, @decisions)
   claim cite_from(old @decisions.size, @decisions, lead)
   claim @withdrawn == old @withdrawn and name_none_of(@withdrawn, old @decisions.size, @decisions)
   claim @has_losing_place()
-  claim every candidate in 0..@verdicts.size {
+  claim every candidate in 0..@statuses.size {
     not @is_due(candidate, :lost, lead) and not @is_due(candidate, :won, lead)
   }
 
   // A decision lowers the number of rivals that others need, so it may allow more.
   loop {
-    decreases @verdicts.size - @decisions.size
+    decreases @statuses.size - @decisions.size
 
     decided = @decisions.size
     @sweep(:lost, lead)
@@ -37,10 +37,10 @@ fn Standings.sweep(edit self, verdict: Verdict, lead: pure fn(Size, Size) -> Lea
   claim @withdrawn == old @withdrawn and name_none_of(@withdrawn, old @decisions.size, @decisions)
   claim if @decisions.size == old @decisions.size {
     identical(self, old self)
-      and every candidate in 0..@verdicts.size { not @is_due(candidate, verdict, lead) }
+      and every candidate in 0..@statuses.size { not @is_due(candidate, verdict, lead) }
   }
 
-  for candidate in 0..@verdicts.size {
+  for candidate in 0..@statuses.size {
     invariant cite_from(old @decisions.size, @decisions, lead)
     invariant if @decisions.size == old @decisions.size {
       identical(self, old self)
@@ -57,28 +57,28 @@ fn Standings.try_to_decide(
   verdict: Verdict,
   lead: pure fn(Size, Size) -> Lead,
 ) {
-  proved require candidate < @verdicts.size, @margin_decided_all_or_none()
+  proved require candidate < @statuses.size, @margin_decided_all_or_none()
 
   claim identical(@margin, old @margin) and @margin_decided_all_or_none()
   claim is_start_of(old @decisions, @decisions) and cite_from(old @decisions.size, @decisions, lead)
   claim @withdrawn == old @withdrawn and name_none_of(@withdrawn, old @decisions.size, @decisions)
 
-  if @verdicts[candidate] is not none or not @has_room(verdict) { return }
+  if @statuses[candidate] != :racing or not @has_room(verdict) { return }
   rivals_needed = @open_places(opposite(verdict))
   evidence = @evidence_for(candidate, verdict, lead)
   if evidence.size < rivals_needed { return }
   prove every truth: [Verdict] {
-    if is_possible(truth, @verdicts.size, @places)
-        and agree_with(@verdicts, truth)
+    if is_possible(truth, @statuses.size, @places)
+        and agree_with(@statuses, truth)
         and evidence.count(item => fits(item, truth)) >= rivals_needed {
       truth[candidate] == verdict
     }
   } by {
-    enough_rivals_make_it_right(@verdicts, @places, candidate, verdict, evidence, truth)
+    enough_rivals_make_it_right(@statuses, @places, candidate, verdict, evidence, truth)
   }
 
   earlier_winners = if verdict == :lost { @winners() } else { [] }
-  @verdicts[candidate] = verdict
+  @statuses[candidate] = status_for(verdict)
   @decisions.push(Decision { candidate, verdict, rivals_needed, evidence, earlier_winners })
 
   // This makes the proof quicker and steadier.
@@ -100,24 +100,24 @@ fn Standings.evidence_for(
   verdict: Verdict,
   lead: pure fn(Size, Size) -> Lead,
 ) -> List<Evidence> {
-  claim is_evidence_for(result, candidate, verdict, @verdicts.size) and are_clear(result)
-  claim result.size == @clear_rivals(candidate, verdict, @verdicts.size, lead)
+  claim is_evidence_for(result, candidate, verdict, @statuses.size) and are_clear(result)
+  claim result.size == @clear_rivals(candidate, verdict, @statuses.size, lead)
   claim every evidence in result {
-    @verdicts[evidence.rival(verdict)] != opposite(verdict)
+    @statuses[evidence.rival(verdict)] != status_for(opposite(verdict))
       and not @withdrawn.has(evidence.rival(verdict))
       and identical(evidence.lead, lead(evidence.ahead, evidence.behind))
   }
 
   var found = List<Evidence>()
-  for rival in 0..@verdicts.size {
+  for rival in 0..@statuses.size {
     invariant every earlier in found { earlier.rival(verdict) < rival }
     invariant found.size == @clear_rivals(candidate, verdict, rival, lead)
 
     // That rival's place is no longer among the open ones, so it mustn't be counted twice.
-    if rival == candidate or @verdicts[rival] == opposite(verdict) { continue }
+    if rival == candidate or @statuses[rival] == status_for(opposite(verdict)) { continue }
     (ahead, behind) = if verdict == :won { (candidate, rival) } else { (rival, candidate) }
     evidence = Evidence { ahead, behind, lead: lead(ahead, behind) }
-    if evidence.lead.is_clear() and not @withdrawn.has(rival) { found.push(evidence) }
+    if evidence.lead.is_clear() and @statuses[rival] != :withdrawn { found.push(evidence) }
   }
 
   found
@@ -136,10 +136,10 @@ spec fn Standings.is_due(
   verdict: Verdict,
   lead: pure fn(Size, Size) -> Lead,
 ) -> Bool {
-  to_win = @places - tally(@verdicts, :won)
-  to_lose = @verdicts.size - @places - tally(@verdicts, :lost)
-  rivals = @clear_rivals(candidate, verdict, @verdicts.size, lead)
-  candidate < @verdicts.size and @verdicts[candidate] is none and match verdict {
+  to_win = @to_win()
+  to_lose = @to_lose()
+  rivals = @clear_rivals(candidate, verdict, @statuses.size, lead)
+  candidate < @statuses.size and @statuses[candidate] == :racing and match verdict {
     :lost => to_lose > 0 and rivals >= to_win
     :won => to_lose == 0 or (to_win > 1 and rivals >= to_lose)
   }
@@ -155,12 +155,12 @@ spec fn Standings.clear_rivals(
 ) -> Int {
   range_list(0, end).count(number => {
     Size.of(number) is some(rival)
-      and rival < @verdicts.size
+      and rival < @statuses.size
       and rival != candidate
       and not @withdrawn.has(rival)
       and match verdict {
-        :won => @verdicts[rival] != Verdict.lost and lead(candidate, rival).low > 0.0
-        :lost => @verdicts[rival] != Verdict.won and lead(rival, candidate).low > 0.0
+        :won => @statuses[rival] != :lost and lead(candidate, rival).low > 0.0
+        :lost => @statuses[rival] != :won and lead(rival, candidate).low > 0.0
       }
   })
 }
@@ -168,6 +168,5 @@ spec fn Standings.clear_rivals(
 // If anyone is still racing, someone still has to lose. This is only false until
 // `decide_exactly` is called.
 pub spec fn Standings.has_losing_place(self) -> Bool {
-  tally(@verdicts, :lost) < @verdicts.size - @places
-    or every verdict in @verdicts { verdict is not none }
+  @to_lose() > 0 or every status in @statuses { status != :racing }
 }

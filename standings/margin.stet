@@ -9,11 +9,11 @@ const smallest_gap = 5e-324
 // than the margin.
 pub fn Standings.settle_within(edit self, margin: F64, leaders: [Size], leads: Leads) {
   proved require @could_lead(leaders),
-    leads.candidates() == @verdicts.size,
+    leads.candidates() == @statuses.size,
     @margin_decided_all_or_none()
 
   claim @places == old @places
-    and @verdicts.size == old @verdicts.size
+    and @statuses.size == old @statuses.size
     and @margin_decided_all_or_none()
   claim is_start_of(old @decisions, @decisions)
   claim cite_from(old @decisions.size, @decisions, (a, b) => leads.get(a, b))
@@ -29,12 +29,11 @@ pub fn Standings.settle_within(edit self, margin: F64, leaders: [Size], leads: L
   for at, loser in losers {
     invariant is_start_of(old @decisions, @decisions)
     invariant identical(@margin, if at == 0 { none } else { some(margin) })
-    invariant every candidate, verdict in old @verdicts {
-      @verdicts[candidate] == if losers[..at].has(candidate) { some(Verdict.lost) } else { verdict }
+    invariant every candidate, status in old @statuses {
+      @statuses[candidate] == if losers[..at].has(candidate) { Status.lost } else { status }
     }
 
-    invariant tally(@verdicts, :won) == tally(old @verdicts, :won)
-    invariant tally(@verdicts, :lost) == tally(old @verdicts, :lost) + at
+    invariant @to_win() == leaders.size and @to_lose() == losers.size - at
     invariant every made in @decisions {
       not made.is_within_margin or (made.verdict == :lost and made.names(leaders))
     }
@@ -44,19 +43,18 @@ pub fn Standings.settle_within(edit self, margin: F64, leaders: [Size], leads: L
 
   for at, leader in leaders {
     invariant identical(@margin, if at == 0 and losers.is_empty() { none } else { some(margin) })
-    invariant every candidate, verdict in old @verdicts {
-      @verdicts[candidate]
+    invariant every candidate, status in old @statuses {
+      @statuses[candidate]
         == if losers.has(candidate) {
-          some(Verdict.lost)
+          Status.lost
         } else if leaders[..at].has(candidate) {
-          some(Verdict.won)
+          Status.won
         } else {
-          verdict
+          status
         }
     }
 
-    invariant tally(@verdicts, :won) == tally(old @verdicts, :won) + at
-    invariant tally(@verdicts, :lost) == @verdicts.size - @places
+    invariant @to_win() == leaders.size - at and @to_lose() == 0
     invariant every made in @decisions {
       not made.is_within_margin or made.verdict == :won or made.names(leaders)
     }
@@ -66,9 +64,9 @@ pub fn Standings.settle_within(edit self, margin: F64, leaders: [Size], leads: L
 }
 
 fn Standings.drop_within(edit self, margin: F64, loser: Size, leaders: [Size], leads: Leads) {
-  proved require @could_lead(leaders), leads.candidates() == @verdicts.size
+  proved require @could_lead(leaders), leads.candidates() == @statuses.size
   proved require @can_decide_within(margin, loser), not leaders.has(loser)
-  proved require tally(@verdicts, :lost) < @verdicts.size - @places
+  proved require @to_lose() > 0
   proved require every leader in leaders { -leads.get(leader, loser).low <= margin }
   proved require every made in @decisions { not made.is_within_margin or made.verdict == :lost }
 
@@ -91,16 +89,15 @@ fn Standings.drop_within(edit self, margin: F64, loser: Size, leaders: [Size], l
   }
 
   // This makes the proof quicker and steadier.
-  prove made.accounts_for(@places) by { prove @winners().size == tally(@verdicts, :won) }
+  prove made.accounts_for(@places) by { prove @winners().size == tally(@statuses, :won) }
   @margin = margin
-  @verdicts[loser] = :lost
+  @statuses[loser] = :lost
   @decisions.push(made)
 }
 
 fn Standings.accept_within(edit self, margin: F64, leader: Size) {
   proved require @can_decide_within(margin, leader)
-  proved require tally(@verdicts, :won) < @places,
-    tally(@verdicts, :lost) == @verdicts.size - @places
+  proved require @to_win() > 0, @to_lose() == 0
   proved require every made in @decisions {
     not made.is_within_margin
       or made.verdict == :won
@@ -111,7 +108,7 @@ fn Standings.accept_within(edit self, margin: F64, leader: Size) {
   claim @decisions[old @decisions.size].evidence.is_empty()
 
   @margin = margin
-  @verdicts[leader] = :won
+  @statuses[leader] = :won
   @decisions.push(Decision {
     candidate: leader,
     verdict: :won,
@@ -123,7 +120,7 @@ fn Standings.accept_within(edit self, margin: F64, leader: Size) {
 
 // The most by which any other survivor could be better than any of the leaders.
 pub fn Standings.gap(self, leaders: [Size], leads: Leads) -> F64 {
-  proved require @could_lead(leaders), leads.candidates() == @verdicts.size
+  proved require @could_lead(leaders), leads.candidates() == @statuses.size
 
   claim not result <= 0.0
   claim result.is_nan() or every leader in leaders {
@@ -151,7 +148,7 @@ fn Standings.survivors_besides(self, leaders: [Size]) -> List<Size> {
   }
 
   claim is_ascending(result)
-  claim result.size == @verdicts.size - @places - tally(@verdicts, :lost)
+  claim result.size == @to_lose()
 
   proof the_rest_are_counted(@survivors(), leaders)
   @survivors().filter(candidate => not leaders.has(candidate))
@@ -161,27 +158,31 @@ fn Standings.survivors_besides(self, leaders: [Size]) -> List<Size> {
 
 // They're different survivors, in order, and there's one for each winning place that's open.
 pub spec fn Standings.could_lead(self, leaders: [Size]) -> Bool {
-  leaders.size == @places - tally(@verdicts, :won)
-    and (every leader in leaders { leader < @verdicts.size and @verdicts[leader] is none })
+  leaders.size == @to_win()
+    and (every leader in leaders { leader < @statuses.size and @statuses[leader] == :racing })
     and is_ascending(leaders)
 }
 
 // A margin decides nobody unless it settles the whole race. This is only false partway through
 // `settle_within`.
 pub spec fn Standings.margin_decided_all_or_none(self) -> Bool {
-  @margin is none or every verdict in @verdicts { verdict is not none }
+  @margin is none or every status in @statuses { status != :racing }
 }
 
 // Of those that were still racing, the leaders have won and the rest have lost.
 pub spec fn Standings.is_settled_for(self, leaders: [Size], before: Standings) -> Bool {
-  @verdicts.size == before.verdicts.size and every candidate, verdict in before.verdicts {
-    @verdicts[candidate] == (verdict else if leaders.has(candidate) { Verdict.won } else { :lost })
+  @statuses.size == before.statuses.size and every candidate, status in before.statuses {
+    if status == :racing {
+      @statuses[candidate] == if leaders.has(candidate) { Status.won } else { :lost }
+    } else {
+      @statuses[candidate] == status
+    }
   }
 }
 
 spec fn Standings.can_decide_within(self, margin: F64, candidate: Size) -> Bool {
-  candidate < @verdicts.size
-    and @verdicts[candidate] is none
+  candidate < @statuses.size
+    and @statuses[candidate] == :racing
     and (@margin is none or identical(@margin, some(margin)))
 }
 
@@ -195,8 +196,8 @@ spec fn Standings.has_decided_within(
 ) -> Bool {
   @places == before.places
     and identical(@margin, some(margin))
-    and candidate < before.verdicts.size
-    and @verdicts == before.verdicts.with_item_at(candidate, some(verdict))
+    and candidate < before.statuses.size
+    and @statuses == before.statuses.with_item_at(candidate, status_for(verdict))
     and is_start_of(before.decisions, @decisions)
     and @decisions.size == before.decisions.size + 1
     and @decisions[before.decisions.size].verdict == verdict

@@ -35,9 +35,9 @@ pub BadWithdrawal is Shown {
 // it were gone. `decide_exactly` then has to be called again.
 pub fn Standings.withdraw(edit self, numbers: [Int]) fails BadWithdrawal {
   claim if succeeds {
-    identical(self, Standings { ..old self, verdicts: @verdicts, withdrawn: @withdrawn })
+    identical(self, Standings { ..old self, statuses: @statuses, withdrawn: @withdrawn })
       and @withdrawn == old @withdrawn + numbers
-      and are_marked_as_gone(old @verdicts, numbers, @verdicts)
+      and are_marked_as_gone(old @statuses, numbers, @statuses)
   } else {
     identical(self, old self)
   }
@@ -45,27 +45,31 @@ pub fn Standings.withdraw(edit self, numbers: [Int]) fails BadWithdrawal {
   claim succeeds == (old self).can_withdraw_together(numbers)
   claim if (old self).has_losing_place() and numbers.size == 1 { never (fails :too_few_left(_)) }
 
-  var verdicts = copy @verdicts, gone = copy @withdrawn, rivals_left = List<Int>()
+  var statuses = copy @statuses, gone = copy @withdrawn, rivals_left = List<Int>()
   losing_places = @open_places(:lost)
   for at, number in numbers {
     invariant gone == @withdrawn + numbers[..at]
-    invariant are_marked_as_gone(@verdicts, numbers[..at], verdicts)
+    invariant are_marked_as_gone(@statuses, numbers[..at], statuses)
     invariant every i in 0..at {
-      0 <= numbers[i] < verdicts.size and not numbers[..i].has(numbers[i])
+      0 <= numbers[i] < statuses.size and not numbers[..i].has(numbers[i])
     }
 
     invariant at <= losing_places
-    invariant tally(verdicts, :won) == tally(@verdicts, :won)
-    invariant tally(verdicts, :lost) == tally(@verdicts, :lost) + at
+    invariant tally(statuses, :won) == tally(@statuses, :won)
+    invariant tally(statuses, :lost) == tally(@statuses, :lost)
+    invariant tally(statuses, :withdrawn) == tally(@statuses, :withdrawn) + at
     invariant every made in @decisions { made.has_rivals_besides(gone) }
     invariant rivals_left.size == if at == 0 { 0 } else { @decisions.size }
     invariant every index, left in rivals_left { left == @decisions[index].count_rivals(gone) }
 
-    if not 0 <= number < verdicts.size { fail :no_such_candidate(number) }
+    if not 0 <= number < statuses.size { fail :no_such_candidate(number) }
     candidate = Size(number)
-    if gone.has(candidate) { fail :already_withdrawn(candidate) }
-    if verdicts[candidate] == Verdict.lost { fail :already_lost(candidate) }
-    if verdicts[candidate] == Verdict.won { fail :already_won(candidate) }
+    match statuses[candidate] {
+      :racing => {}
+      :won => fail :already_won(candidate)
+      :lost => fail :already_lost(candidate)
+      :withdrawn => fail :already_withdrawn(candidate)
+    }
 
     // A loser can't be brought back, so it has to stay a loser among the candidates that are left.
     // Its rivals are only counted once, since it may name thousands.
@@ -79,7 +83,7 @@ pub fn Standings.withdraw(edit self, numbers: [Int]) fails BadWithdrawal {
 
       invariant every i in 0..index { @decisions[i].has_rivals_besides(gone) }
 
-      proof one_more_goes(made, verdicts.size, earlier, candidate)
+      proof one_more_goes(made, statuses.size, earlier, candidate)
       if at == 0 {
         rivals_left.push(made.rivals_besides(gone))
       } else if made.has_ahead(candidate) {
@@ -95,10 +99,10 @@ pub fn Standings.withdraw(edit self, numbers: [Int]) fails BadWithdrawal {
 
     // Each one that goes takes a losing place, and once those are full, all the rest have to win.
     if at == losing_places { fail :too_few_left(candidate) }
-    verdicts[candidate] = :lost
+    statuses[candidate] = :withdrawn
   }
 
-  @verdicts = verdicts
+  @statuses = statuses
   @withdrawn = gone
 }
 
@@ -107,8 +111,8 @@ pub fn Standings.withdraw(edit self, numbers: [Int]) fails BadWithdrawal {
 // It's a survivor's number, and no loser needs it as a rival.
 pub spec fn Standings.can_withdraw(self, number: Int) -> Bool {
   Size.of(number) is some(candidate)
-    and candidate < @verdicts.size
-    and @verdicts[candidate] is none
+    and candidate < @statuses.size
+    and @statuses[candidate] == :racing
     and every made in @decisions {
       made.verdict == :won or made.has_rivals_besides(@withdrawn + [candidate])
     }
@@ -118,21 +122,21 @@ pub spec fn Standings.can_withdraw(self, number: Int) -> Bool {
 // enough rivals without any of them.
 pub spec fn Standings.can_withdraw_together(self, numbers: [Int]) -> Bool {
   (every at, number in numbers {
-    0 <= number < @verdicts.size and @verdicts[number] is none and not numbers[..at].has(number)
+    0 <= number < @statuses.size and @statuses[number] == :racing and not numbers[..at].has(number)
   })
-    and @verdicts.size - tally(@verdicts, :lost) - numbers.size >= @places
+    and @statuses.size - tally(@statuses, :lost) - @withdrawn.size - numbers.size >= @places
     and every made in @decisions {
       made.verdict == :won or made.has_rivals_besides(@withdrawn + numbers)
     }
 }
 
-// Just these numbers' verdicts have changed, each from none to a losing place.
-spec fn are_marked_as_gone(before: [Verdict?], numbers: [Int], after: [Verdict?]) -> Bool {
-  after.size == before.size and every candidate, verdict in before {
+// Just these numbers' statuses have changed, each from racing to withdrawn.
+spec fn are_marked_as_gone(before: [Status], numbers: [Int], after: [Status]) -> Bool {
+  after.size == before.size and every candidate, status in before {
     if numbers.has(candidate) {
-      verdict is none and after[candidate] == Verdict.lost
+      status == :racing and after[candidate] == :withdrawn
     } else {
-      after[candidate] == verdict
+      after[candidate] == status
     }
   }
 }
