@@ -28,26 +28,6 @@ pub data Decision {
   is_within_margin: Bool = false,
 }
 
-// How many of its rivals still count if these candidates are gone. For a winner they all do, since
-// it's the one that's ahead, and each rival that goes takes a losing place with it.
-internal fn Decision.rivals_besides(self, gone: [Size]) -> Int {
-  claim result == @count_rivals(gone)
-
-  @evidence.count(item => not gone.has(item.ahead))
-}
-
-// Whether its evidence puts this candidate ahead. It can search by halves, as that's in order.
-internal fn Decision.has_ahead(self, candidate: Size) -> Bool {
-  proved require every j in 0..@evidence.size {
-    every i in 0..j { @evidence[i].ahead <= @evidence[j].ahead }
-  }
-
-  claim result == any item in @evidence { item.ahead == candidate }
-
-  at = @evidence.partition_point(item => item.ahead < candidate)
-  at < @evidence.size and @evidence[at].ahead == candidate
-}
-
 // The claims about one decision are written in terms of these definitions.
 
 // It names as many rivals as it needed, which for a loser is at least one.
@@ -93,6 +73,8 @@ pub spec fn Decision.has_rivals_besides(self, gone: [Int]) -> Bool {
   @count_rivals(gone) >= @rivals_needed
 }
 
+// How many of its rivals still count if these candidates are gone. For a winner they all do, since
+// it's the one that's ahead, and each rival that goes takes a losing place with it.
 internal spec fn Decision.count_rivals(self, gone: [Int]) -> Int {
   @evidence.count(item => not gone.has(item.ahead))
 }

@@ -108,6 +108,21 @@ proof fn rivals_only_dwindle(evidence: [Evidence], gone: [Int], more: [Int]) {
     <= evidence.count(item => not gone.has(item.ahead))
 }
 
+// If the losers can spare a group, they can spare any of it.
+proof fn fewer_can_be_spared(standings: Standings, few: [Int], group: [Int]) {
+  spec gone = standings.withdrawn
+
+  require every candidate in few { group.has(candidate) }
+
+  claim if standings.losers_can_spare(group) { standings.losers_can_spare(few) }
+
+  prove every made in standings.decisions {
+    made.count_rivals(gone + group) <= made.count_rivals(gone + few)
+  } by {
+    rivals_only_dwindle(made.evidence, gone + few, gone + group)
+  }
+}
+
 // Leaving some candidates out of a list shortens it by just their number.
 proof fn the_rest_are_counted(all: [Size], left_out: [Size]) {
   require is_ascending(all), is_ascending(left_out), every one in left_out { all.has(one) }
