@@ -1,22 +1,9 @@
-// The trials that have been handed out, their scores, and the budget that limits them.
+// The trials that have been handed out, and their scores.
+
+import ./budget { Budget }
 
 // A request to run one candidate on one test case. Both are numbered from 0.
 pub data Trial { candidate: Size, case: Size }
-
-pub data Budget {
-  // The most trials to hand out, whether or not their scores come back.
-  trials: Size,
-  // How many test cases there are, if they can run out. If a raised budget doesn't give this, the
-  // race keeps the limit that it has.
-  cases: Size? = none,
-}
-
-// A smaller budget might not cover the trials that were already handed out.
-pub data BudgetLowered {}
-
-pub BudgetLowered is Shown {
-  fn text(self) -> Text { "a race's budget can't be lowered" }
-}
 
 // Why a score wasn't taken.
 pub type Refusal = not_asked_for(Trial) | already_scored(Trial) | out_of_range(Trial, F64)
@@ -34,16 +21,12 @@ pub Refusal is Shown {
 fn name_of(trial: Trial) -> Text { "candidate {trial.candidate} on case {trial.case}" }
 
 pub type Ledger {
-  pub readonly budget: Budget,
   pub readonly spent: Size,
   // scores[candidate][case] exists once that trial is handed out, and is none until it's scored.
   pub readonly scores: List<List<F64?>>,
 }
-  claim @spent == @scores.sum(row => row.size) and @spent <= @budget.trials
+  claim @spent == @scores.sum(row => row.size)
   claim every row in @scores { row.size <= @spent }
-  claim if @budget.cases is some(cases) {
-    every row in @scores { row.size <= cases }
-  }
   // A new trial or score changes nothing about the cases that were already completed.
   claim every pub method {
     every a: Size, b: Size, cases: Size, span: F64 {
@@ -53,34 +36,28 @@ pub type Ledger {
     }
   }
 
-pub fn Ledger.new(candidates: Size, budget: Budget) -> Ledger {
-  Ledger { budget, spent: 0, scores: List.filled(candidates, List<F64?>()) }
-}
-
-pub fn Ledger.raise(edit self, budget: Budget) fails BudgetLowered {
-  has_fewer_cases = budget.cases is some(now) and not (@budget.cases is some(was) and was <= now)
-  if budget.trials < @budget.trials or has_fewer_cases { fail BudgetLowered {} }
-  @budget = Budget { trials: budget.trials, cases: budget.cases else @budget.cases }
+pub fn Ledger.new(candidates: Size) -> Ledger {
+  Ledger { spent: 0, scores: List.filled(candidates, List<F64?>()) }
 }
 
 // The trial to hand out next, which is for the first of the runners that has been given the fewest.
 // A case is only begun if the budget covers it for every runner, since it's no use unless they all
 // complete it.
-pub fn Ledger.upcoming(self, runners: [Size]) -> Trial? {
+pub fn Ledger.upcoming(self, runners: [Size], budget: Budget) -> Trial? {
   proved require @has_all(runners)
 
   candidate = try runners.min_by(runner => @scores[runner].size)
   case = @scores[candidate].size
-  if @budget.cases is some(cases) and case >= cases { return none }
-  if runners.count(runner => @scores[runner].size == case) > @budget.trials - @spent { return none }
+  if budget.cases is some(cases) and case >= cases { return none }
+  if runners.count(runner => @scores[runner].size == case) > budget.trials - @spent { return none }
   Trial { candidate, case }
 }
 
 // Hands out the upcoming trial, if there is one and its case comes before `end`.
-pub fn Ledger.hand_out(edit self, runners: [Size], end: Int) -> Trial? {
+pub fn Ledger.hand_out(edit self, runners: [Size], budget: Budget, end: Int) -> Trial? {
   proved require @has_all(runners)
 
-  trial = try @upcoming(runners)
+  trial = try @upcoming(runners, budget)
   if trial.case >= end { return none }
   @scores[trial.candidate].push(none)
   @spent += 1
@@ -199,13 +176,11 @@ fn Ledger.is_awaited(self, trial: Trial) -> Bool {
 
 // The claims are written in terms of these definitions.
 
-// A budget that gives no cases keeps the other's, so it never has fewer.
-pub spec fn Budget.is_at_least(self, other: Budget) -> Bool {
-  @trials >= other.trials and match (@cases, other.cases) {
-    (none, _) => true
-    (some(_), none) => false
-    (some(cases), some(other_cases)) => cases >= other_cases
-  }
+pub spec fn Ledger.is_within(self, budget: Budget) -> Bool {
+  @spent <= budget.trials
+    and if budget.cases is some(cases) {
+      every row in @scores { row.size <= cases }
+    }
 }
 
 pub spec fn Ledger.has_all(self, runners: [Size]) -> Bool {

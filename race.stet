@@ -12,6 +12,7 @@ pub module
 
 part proofs/race
 
+import ./budget { raised }
 import ./decision
 import ./leads
 import ./ledger
@@ -23,8 +24,8 @@ import ./truths
 
 pub type BadRules = rules.BadRules
 pub type BadWithdrawal = standings.BadWithdrawal
-pub type Budget = ledger.Budget
-pub type BudgetLowered = ledger.BudgetLowered
+pub type Budget = budget.Budget
+pub type BudgetLowered = budget.BudgetLowered
 pub type Decision = decision.Decision
 pub type Evidence = decision.Evidence
 pub type Lead = leads.Lead
@@ -37,9 +38,7 @@ pub type Verdict = decision.Verdict
 
 pub type Race {
   names: List<Text>,
-  // Its budget and margin are the first ones. The ledger has the present budget.
-  rules: Rules,
-  margin: F64,
+  rules: Rules,  // With the latest budget and margin that the race accepted.
   ledger: ledger.Ledger,
   leads: leads.Leads,
   totals: totals.Totals,
@@ -51,6 +50,7 @@ pub type Race {
   claim @ledger.scores.size == @names.size and @standings.statuses.size == @names.size
   claim @leads.candidates() == @names.size and @standings.places == @rules.winners
   claim @totals.candidates() == @names.size
+  claim @ledger.is_within(@rules.budget)
   // No bound, present or cited, rests on a case that either candidate hasn't completed.
   claim every candidate, status in @standings.statuses {
     status != :racing or @ledger.has_completed(candidate, @compared)
@@ -95,7 +95,7 @@ pub type Race {
     }
   }
   claim @standings.margin_decided_all_or_none()
-  claim 0.0 <= @margin < span_of(@rules).abs()
+  claim 0.0 <= @rules.margin < span_of(@rules).abs()
   // These two keep a race from stalling.
   claim @rules.cases_at_once >= 1
   claim every pub method {
@@ -133,13 +133,16 @@ pub type Race {
     }
   }
   // What the caller declared stays as it was, unless they raise the budget or change the margin.
-  claim every pub method { @names == old @names and identical(@rules, old @rules) }
-  claim every pub method except [raise_budget] { @ledger.budget == old @ledger.budget }
-  claim every pub method except [set_margin] { identical(@margin, old @margin) }
+  claim every pub method {
+    @names == old @names
+      and identical(@rules, Rules { ..old @rules, budget: @rules.budget, margin: @rules.margin })
+  }
+  claim every pub method except [raise_budget] { @rules.budget == old @rules.budget }
+  claim every pub method except [set_margin] { identical(@rules.margin, old @rules.margin) }
   // A race is only settled by the margin that it has, and a decided one keeps its outcome.
   claim every pub method {
-    identical(@standings.margin, old @standings.margin)
-      or (@margin > 0.0 and identical(@standings.margin, some(@margin)))
+    identical(@standings.settled_by, old @standings.settled_by)
+      or (@rules.margin > 0.0 and identical(@standings.settled_by, some(@rules.margin)))
   }
   claim every pub method {
     if (old @standings).survivors().is_empty() { identical(@standings, old @standings) }
@@ -147,7 +150,7 @@ pub type Race {
   claim every pub method except [next_trial, run] { @ledger.spent == old @ledger.spent }
   // A caller may have no more cases than its limit, so no call can lift that.
   claim every pub method {
-    (@ledger.budget.cases is none) == (old @ledger.budget.cases is none)
+    (@rules.budget.cases is none) == (old @rules.budget.cases is none)
   }
 
 // A candidate's number is its position in names.
@@ -158,10 +161,8 @@ pub fn Race.new(names: [Text], rules: Rules) -> Race fails BadRules {
   claim if succeeds {
     result.names == names
       and identical(result.rules, rules)
-      and result.ledger.budget == rules.budget
       and result.ledger.spent == 0
-      and identical(result.margin, rules.margin)
-      and result.standings.margin is none
+      and result.standings.settled_by is none
       and result.standings.withdrawn.is_empty()
       and result.standings.has_losing_place()
       and result.is_up_to_date()
@@ -175,8 +176,7 @@ pub fn Race.new(names: [Text], rules: Rules) -> Race fails BadRules {
   var race = Race {
     names,
     rules,
-    margin: rules.margin,
-    ledger: ledger.Ledger.new(names.size, rules.budget),
+    ledger: ledger.Ledger.new(names.size),
     leads: leads.Leads.new(names.size, rules.span(), 1.0 - rules.confidence),
     totals: totals.Totals.new(names.size, rules.span()),
     standings: standings.Standings.new(names.size, rules.winners),
@@ -207,14 +207,14 @@ pub fn Race.next_trial(edit self) -> Trial? {
     not @pending().is_empty()
   }
 
-  claim @ledger.spent <= old @ledger.budget.trials
-  claim if result is some(trial) and old @ledger.budget.cases is some(cases) { trial.case < cases }
+  claim @ledger.spent <= old @rules.budget.trials
+  claim if result is some(trial) and old @rules.budget.cases is some(cases) { trial.case < cases }
   claim if result is some(trial) { trial.case < @compared + @rules.cases_at_once }
 
   // A race that says it has ended asks for nothing more.
   claim if result is not none { (old self).state() == :running }
 
-  @ledger.hand_out(@standings.survivors(), @compared + @rules.cases_at_once)
+  @ledger.hand_out(@standings.survivors(), @rules.budget, @compared + @rules.cases_at_once)
 }
 
 // Takes the score of a trial that was handed out. Scores may come in any order. One that comes
@@ -275,7 +275,7 @@ pub fn Race.pending(self) -> List<Trial> {
     }
   }
 
-  claim if @ledger.budget.cases is some(cases) {
+  claim if @rules.budget.cases is some(cases) {
     every trial in result { trial.case < cases }
   }
 
@@ -299,12 +299,12 @@ pub fn Race.run<E>(edit self, measure: fn(Trial) -> F64 fails E) fails E | Refus
 pub fn Race.raise_budget(edit self, budget: Budget) fails BudgetLowered {
   claim never panics
   claim terminates
-  claim succeeds == budget.is_at_least(old @ledger.budget)
-  claim if succeeds { @ledger.budget.trials == budget.trials } else { identical(self, old self) }
-  claim @ledger.budget.cases
-    == if succeeds and budget.cases is not none { budget.cases } else { old @ledger.budget.cases }
+  claim succeeds == budget.is_at_least(old @rules.budget)
+  claim if succeeds { @rules.budget.trials == budget.trials } else { identical(self, old self) }
+  claim @rules.budget.cases
+    == if succeeds and budget.cases is not none { budget.cases } else { old @rules.budget.cases }
 
-  @ledger.raise(budget)
+  @rules.budget = raised(@rules.budget, budget)
 }
 
 // Replaces the margin with any other, or with 0 for none, and tries it at once. Choosing it after
@@ -314,7 +314,7 @@ pub fn Race.set_margin(edit self, margin: F64) fails BadRules {
   claim terminates
   claim succeeds == (0.0 <= margin < span_of(old @rules).abs())
   claim if succeeds {
-    identical(@margin, margin)
+    identical(@rules.margin, margin)
   } else {
     fails :margin and identical(self, old self)
   }
@@ -332,7 +332,7 @@ pub fn Race.set_margin(edit self, margin: F64) fails BadRules {
   }
 
   @rules.check_margin(margin)
-  @margin = margin
+  @rules.margin = margin
   @try_margin()
 }
 
@@ -405,18 +405,21 @@ pub fn Race.state(self) -> State {
   claim (result == :decided) == racing.is_empty()
   claim result == :running or @pending().is_empty()
   claim if result == :out_of_cases {
-    @ledger.budget.cases is some(cases)
+    @rules.budget.cases is some(cases)
       and every candidate in racing { @ledger.has_completed(candidate, cases) }
   }
 
   claim if result == :out_of_trials and @is_up_to_date() {
-    @ledger.spent + racing.size > @ledger.budget.trials
+    @ledger.spent + racing.size > @rules.budget.trials
   }
 
   survivors = @standings.survivors()
   if survivors.is_empty() { return :decided }
-  if @first_pending() is not none or @ledger.upcoming(survivors) is not none { return :running }
-  if @ledger.budget.cases == @compared { :out_of_cases } else { :out_of_trials }
+  if @first_pending() is not none or @ledger.upcoming(survivors, @rules.budget) is not none {
+    return :running
+  }
+
+  if @rules.budget.cases == @compared { :out_of_cases } else { :out_of_trials }
 }
 
 // This may be read at any time, and as often as you like, at no cost in confidence.
@@ -447,7 +450,7 @@ pub fn Race.outcome(self) -> Outcome {
   claim (result.state == :decided) == result.unresolved.is_empty()
   claim if result.state == :decided { result.winners.size == @rules.winners }
   claim result.winners.size <= @rules.winners
-  claim result.trials == @ledger.spent and result.trials <= @ledger.budget.trials
+  claim result.trials == @ledger.spent and result.trials <= @rules.budget.trials
   claim every made in result.winners + result.losers {
     every item in made.evidence {
       both_completed(@ledger, item.ahead, item.behind, item.lead.cases)
@@ -482,7 +485,7 @@ pub fn Race.outcome(self) -> Outcome {
     standings.true_bounds_make_right_decisions(@standings, truth)
   }
 
-  claim identical(result.margin, @standings.margin)
+  claim identical(result.margin, @standings.settled_by)
   claim result.margin is none or result.state == :decided
   claim (result.margin is not none)
     == any made in result.winners + result.losers { made.is_within_margin }
@@ -516,7 +519,7 @@ pub fn Race.outcome(self) -> Outcome {
     withdrawn: @standings.withdrawn,
     unresolved: @standings.survivors(),
     trials: @ledger.spent,
-    margin: @standings.margin,
+    margin: @standings.settled_by,
     leaders: if has_gap { leaders } else { [] },
     gap: if has_gap { gap } else { none },
     range_width: @rules.width(),
@@ -541,7 +544,6 @@ fn Race.needed_trial(edit self) -> Trial? {
 
   // At most, it hands out a trial.
   claim identical(self, Race { ..old self, ledger: @ledger })
-    and @ledger.budget == old @ledger.budget
   claim @is_up_to_date() == (old self).is_up_to_date()
   claim every trial: Trial { identical(@score(trial), (old self).score(trial)) }
   claim every trial: Trial {
@@ -615,15 +617,15 @@ fn Race.try_margin(edit self) {
   claim identical(self, Race { ..old self, standings: @standings })
   claim @has_only_advanced(old self)
   claim if (old @standings).has_losing_place() { @standings.has_losing_place() }
-  claim if not leaders.is_empty() and gap <= @margin {
-    identical(@standings.margin, some(@margin))
-      and @margin > 0.0
+  claim if not leaders.is_empty() and gap <= @rules.margin {
+    identical(@standings.settled_by, some(@rules.margin))
+      and @rules.margin > 0.0
       and @standings.is_settled_for(leaders, old @standings)
   } else {
     identical(self, old self)
   }
 
-  if @margin > 0.0 { @standings.settle_within(@margin, @leaders(), @leads) }
+  if @rules.margin > 0.0 { @standings.settle_within(@rules.margin, @leaders(), @leads) }
 }
 
 // The bounds have taken in every case that all the survivors have completed. A new race is up to
@@ -640,13 +642,12 @@ spec fn Race.has_only_advanced(self, before: Race) -> Bool {
   earlier = before.standings
   @names == before.names
     and identical(@rules, before.rules)
-    and identical(@margin, before.margin)
     and identical(@ledger, before.ledger)
     and @standings.withdrawn == earlier.withdrawn
     and decision.is_start_of(earlier.decisions, @standings.decisions)
     and decision.name_none_of(earlier.withdrawn, earlier.decisions.size, @standings.decisions)
-    and (identical(@standings.margin, earlier.margin)
-      or (@margin > 0.0 and identical(@standings.margin, some(@margin))))
+    and (identical(@standings.settled_by, earlier.settled_by)
+      or (@rules.margin > 0.0 and identical(@standings.settled_by, some(@rules.margin))))
     and if earlier.survivors().is_empty() { identical(@standings, earlier) }
 }
 

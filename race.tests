@@ -154,7 +154,7 @@ test "a budget can't be lowered" {
 
   var race = Race.new(three, Rules { ..usual, budget })
   expect race.raise_budget(lower) fails BudgetLowered {}
-  expect race.ledger.budget == budget
+  expect race.rules.budget == budget
   expect race.raise_budget(budget) succeeds
 }
 

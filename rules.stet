@@ -1,6 +1,6 @@
 // What a caller declares before a race begins.
 
-import ./ledger { Budget }
+import ./budget { Budget }
 
 pub data Rules {
   // The range that every score lies in. If lower scores are better, best_score is the lower one.

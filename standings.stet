@@ -24,7 +24,7 @@ pub type Standings {
   // Oldest first.
   pub readonly decisions: List<Decision>,
   // The margin that settled the race, if one did.
-  pub readonly margin: F64? = none,
+  pub readonly settled_by: F64? = none,
   // In the order of their withdrawal.
   pub readonly withdrawn: List<Size> = [],
 }
@@ -55,8 +55,8 @@ pub type Standings {
     made.earlier_winners == if made.verdict == :lost { winners_among(@decisions[..at]) } else { [] }
   }
   claim every made in @decisions { made.verdict == :won or made.accounts_for(@places) }
-  claim (@margin is not none) == any made in @decisions { made.is_within_margin }
-  claim every made in @decisions { made.keeps_to(@margin) }
+  claim (@settled_by is not none) == any made in @decisions { made.is_within_margin }
+  claim every made in @decisions { made.keeps_to(@settled_by) }
   claim name_every_leader(@decisions)
   // Unless it's within the margin, a verdict can only be wrong if some decision has fewer true
   // bounds than the rivals that it needed.
@@ -64,7 +64,7 @@ pub type Standings {
     if is_possible(truth, @statuses.size, @places)
         and leaves_out(truth, @withdrawn)
         and cite_enough_truths(@decisions, truth) {
-      if @margin is none { agree_with(@statuses, truth) } else { are_right(@decisions, truth) }
+      if @settled_by is none { agree_with(@statuses, truth) } else { are_right(@decisions, truth) }
     }
   }
 
@@ -74,7 +74,7 @@ pub fn Standings.new(candidates: Size, places: Size) -> Standings {
   claim result.places == places
     and result.statuses.size == candidates
     and result.decisions.is_empty()
-    and result.margin is none
+    and result.settled_by is none
     and result.withdrawn.is_empty()
 
   Standings { places, statuses: List.filled(candidates, Status.racing), decisions: [] }

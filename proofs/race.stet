@@ -22,7 +22,7 @@ pub proof fn no_loser_is_better_by_more_than_the_margin(
   claim every loser in shown.losers {
     every winner in shown.winners { means[loser.candidate] - means[winner.candidate] <= slack }
   } by {
-    prove truths.cite_true_bounds(race.standings.decisions, race.standings.margin, means, slack)
+    prove truths.cite_true_bounds(race.standings.decisions, race.standings.settled_by, means, slack)
     standings.no_loser_is_far_ahead(race.standings, truth, means, slack, loser, winner)
   }
 }

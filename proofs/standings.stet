@@ -157,7 +157,7 @@ pub proof fn no_loser_is_far_ahead(
   require is_possible(truth, statuses.size, standings.places),
     leaves_out(truth, standings.withdrawn)
   require is_by_merit(truth, means, standings.withdrawn)
-  require cite_true_bounds(decisions, standings.margin, means, slack)
+  require cite_true_bounds(decisions, standings.settled_by, means, slack)
   require any made in decisions { identical(made, loser) }, loser.verdict == :lost
   require any made in decisions { identical(made, winner) }, winner.verdict == :won
 
@@ -178,7 +178,7 @@ pub proof fn no_loser_is_far_ahead(
     }
   }
 
-  if standings.margin is not none {
+  if standings.settled_by is not none {
     mistakes_come_in_pairs(statuses, truth)
     if truth[loser.candidate] == :won {
       prove any i in 0..truth.size { statuses[i] == :won and truth[i] == :lost }

@@ -7,7 +7,7 @@ pub fn Standings.decide_exactly(edit self, lead: pure fn(Size, Size) -> Lead) {
   proved require @margin_decided_all_or_none()
 
   claim @places == old @places and @statuses.size == old @statuses.size
-  claim identical(@margin, old @margin) and @margin_decided_all_or_none()
+  claim identical(@settled_by, old @settled_by) and @margin_decided_all_or_none()
   claim if (old self).survivors().is_empty() { identical(self, old self) }
   claim every i, status in old @statuses { status == :racing or @statuses[i] == status }
   claim is_start_of(old @decisions, @decisions)
@@ -32,7 +32,7 @@ pub fn Standings.decide_exactly(edit self, lead: pure fn(Size, Size) -> Lead) {
 fn Standings.sweep(edit self, verdict: Verdict, lead: pure fn(Size, Size) -> Lead) {
   proved require @margin_decided_all_or_none()
 
-  claim identical(@margin, old @margin) and @margin_decided_all_or_none()
+  claim identical(@settled_by, old @settled_by) and @margin_decided_all_or_none()
   claim is_start_of(old @decisions, @decisions) and cite_from(old @decisions.size, @decisions, lead)
   claim @withdrawn == old @withdrawn and name_none_of(@withdrawn, old @decisions.size, @decisions)
   claim if @decisions.size == old @decisions.size {
@@ -59,7 +59,7 @@ fn Standings.try_to_decide(
 ) {
   proved require candidate < @statuses.size, @margin_decided_all_or_none()
 
-  claim identical(@margin, old @margin) and @margin_decided_all_or_none()
+  claim identical(@settled_by, old @settled_by) and @margin_decided_all_or_none()
   claim is_start_of(old @decisions, @decisions) and cite_from(old @decisions.size, @decisions, lead)
   claim @withdrawn == old @withdrawn and name_none_of(@withdrawn, old @decisions.size, @decisions)
 

@@ -19,7 +19,7 @@ pub fn Standings.settle_within(edit self, margin: F64, leaders: [Size], leads: L
   claim cite_from(old @decisions.size, @decisions, (a, b) => leads.get(a, b))
   claim @withdrawn == old @withdrawn and name_none_of(@withdrawn, old @decisions.size, @decisions)
   claim if not leaders.is_empty() and (old self).gap(leaders, leads) <= margin {
-    identical(@margin, some(margin)) and @is_settled_for(leaders, old self)
+    identical(@settled_by, some(margin)) and @is_settled_for(leaders, old self)
   } else {
     identical(self, old self)
   }
@@ -28,7 +28,7 @@ pub fn Standings.settle_within(edit self, margin: F64, leaders: [Size], leads: L
   losers = @survivors_besides(leaders)
   for at, loser in losers {
     invariant is_start_of(old @decisions, @decisions)
-    invariant identical(@margin, if at == 0 { none } else { some(margin) })
+    invariant identical(@settled_by, if at == 0 { none } else { some(margin) })
     invariant every candidate, status in old @statuses {
       @statuses[candidate] == if losers[..at].has(candidate) { Status.lost } else { status }
     }
@@ -42,7 +42,10 @@ pub fn Standings.settle_within(edit self, margin: F64, leaders: [Size], leads: L
   }
 
   for at, leader in leaders {
-    invariant identical(@margin, if at == 0 and losers.is_empty() { none } else { some(margin) })
+    invariant identical(
+      @settled_by,
+      if at == 0 and losers.is_empty() { none } else { some(margin) },
+    )
     invariant every candidate, status in old @statuses {
       @statuses[candidate]
         == if losers.has(candidate) {
@@ -90,7 +93,7 @@ fn Standings.drop_within(edit self, margin: F64, loser: Size, leaders: [Size], l
 
   // This makes the proof quicker and steadier.
   prove made.accounts_for(@places) by { prove @winners().size == tally(@statuses, :won) }
-  @margin = margin
+  @settled_by = margin
   @statuses[loser] = :lost
   @decisions.push(made)
 }
@@ -107,7 +110,7 @@ fn Standings.accept_within(edit self, margin: F64, leader: Size) {
   claim @has_decided_within(old self, margin, leader, :won)
   claim @decisions[old @decisions.size].evidence.is_empty()
 
-  @margin = margin
+  @settled_by = margin
   @statuses[leader] = :won
   @decisions.push(Decision {
     candidate: leader,
@@ -166,7 +169,7 @@ pub spec fn Standings.could_lead(self, leaders: [Size]) -> Bool {
 // A margin decides nobody unless it settles the whole race. This is only false partway through
 // `settle_within`.
 pub spec fn Standings.margin_decided_all_or_none(self) -> Bool {
-  @margin is none or every status in @statuses { status != :racing }
+  @settled_by is none or every status in @statuses { status != :racing }
 }
 
 // Of those that were still racing, the leaders have won and the rest have lost.
@@ -183,7 +186,7 @@ pub spec fn Standings.is_settled_for(self, leaders: [Size], before: Standings) -
 spec fn Standings.can_decide_within(self, margin: F64, candidate: Size) -> Bool {
   candidate < @statuses.size
     and @statuses[candidate] == :racing
-    and (@margin is none or identical(@margin, some(margin)))
+    and (@settled_by is none or identical(@settled_by, some(margin)))
 }
 
 // The only change is one more decision, which is within the margin.
@@ -195,7 +198,7 @@ spec fn Standings.has_decided_within(
   verdict: Verdict,
 ) -> Bool {
   @places == before.places
-    and identical(@margin, some(margin))
+    and identical(@settled_by, some(margin))
     and candidate < before.statuses.size
     and @statuses == before.statuses.with_item_at(candidate, status_for(verdict))
     and is_start_of(before.decisions, @decisions)
