@@ -378,8 +378,9 @@ pub fn Race.withdraw_together(edit self, candidates: [Int]) fails BadWithdrawal 
 
   if candidates.is_empty() { return }
   @standings.withdraw(candidates)
-  @decide_exactly()
-  @try_margin()
+
+  // The cases that were waiting for them come last, as the bounds so far may already be enough.
+  @make_decisions()
   @catch_up()
 }
 
@@ -575,8 +576,7 @@ fn Race.catch_up(edit self) {
   while @compare_next_case() {
     decreases @ledger.spent - @compared
 
-    @decide_exactly()
-    @try_margin()
+    @make_decisions()
   }
 }
 
@@ -598,6 +598,18 @@ fn Race.compare_next_case(edit self) -> Bool {
   @totals.add_case(survivors, scores)
   @compared += 1
   true
+}
+
+// The order is a rule. If the margin came first, it could settle for a near winner where the bounds
+// show an exact one, and its gap could count candidates that are due to lose.
+fn Race.make_decisions(edit self) {
+  claim never panics except [Race.decide_exactly]
+  claim terminates
+  claim identical(self, Race { ..old self, standings: @standings })
+  claim @has_only_advanced(old self) and @standings.has_losing_place()
+
+  @decide_exactly()
+  @try_margin()
 }
 
 // `never panics` makes an exception of this. The prover checks the closure for any two numbers, so
