@@ -78,7 +78,12 @@ pub fn Ledger.record(edit self, trial: Trial, score: F64) fails Refusal {
 }
 
 // The score that was recorded for a trial, if there is one.
-pub fn Ledger.recorded(self, trial: Trial) -> F64? {
+pub fn Ledger.score(self, trial: Trial) -> F64? {
+  // It's the one that the bounds take in.
+  claim if result is some(score) {
+    identical(score, @score_or_zero(trial.candidate, trial.case))
+  }
+
   row = try @scores.get(trial.candidate)
   try row.get(trial.case)
 }
@@ -90,8 +95,9 @@ pub fn Ledger.scores_on(self, runners: [Size], case: Size) -> List<F64>? {
   claim (result is not none)
     == every runner in runners { @is_scored(Trial { candidate: runner, case }) }
   claim if result is some(scores) {
-    scores.size == runners.size
-      and every i, runner in runners { identical(@scores[runner][case], some(scores[i])) }
+    scores.size == runners.size and every i, runner in runners {
+      identical(@score(Trial { candidate: runner, case }), some(scores[i]))
+    }
   }
 
   var found = List<F64>()
@@ -212,8 +218,8 @@ pub spec fn Ledger.has_completed(self, candidate: Size, cases: Int) -> Bool {
     and every case in 0..cases { @scores[candidate][case] is not none }
 }
 
-// This is 0 for a trial that has no score.
-pub spec fn Ledger.score(self, candidate: Int, case: Int) -> F64 {
+// This is only for `differences`, which needs a number even where there's no score.
+spec fn Ledger.score_or_zero(self, candidate: Int, case: Int) -> F64 {
   row = @scores.get(candidate) else return 0.0
   score = row.get(case) else return 0.0
   score else 0.0
@@ -221,5 +227,5 @@ pub spec fn Ledger.score(self, candidate: Int, case: Int) -> F64 {
 
 // How far a's score was from b's on each of the cases 0..cases, as a fraction of the span.
 pub spec fn Ledger.differences(self, a: Size, b: Size, cases: Int, span: F64) -> [F64] {
-  range_list(0, cases).map(case => (@score(a, case) - @score(b, case)) / span)
+  range_list(0, cases).map(case => (@score_or_zero(a, case) - @score_or_zero(b, case)) / span)
 }

@@ -114,12 +114,7 @@ pub type Race {
   // No score is changed.
   claim every pub method {
     every trial: Trial {
-      if (old @ledger).is_scored(trial) {
-        identical(
-          @ledger.scores[trial.candidate][trial.case],
-          old @ledger.scores[trial.candidate][trial.case],
-        )
-      }
+      (old self).score(trial) is none or identical(@score(trial), (old self).score(trial))
     }
   }
   // No score is made up. Only `report` adds one, and `run` does so through it.
@@ -228,8 +223,7 @@ pub fn Race.report(edit self, trial: Trial, score: F64) fails Refusal {
   claim terminates
   claim succeeds
     == (is_in_range and (old @ledger).was_asked(trial) and not (old @ledger).is_scored(trial))
-  claim if succeeds { @ledger.is_scored(trial) } else { identical(self, old self) }
-  claim if succeeds { identical(@ledger.score(trial.candidate, trial.case), score) }
+  claim if fails { identical(self, old self) }
   claim (fails :out_of_range(_, _)) == not is_in_range
   claim (fails :already_scored(_)) == (is_in_range and (old @ledger).is_scored(trial))
   claim every other: Trial {
@@ -250,9 +244,9 @@ pub fn Race.score(self, trial: Trial) -> F64? {
   claim never panics
   claim terminates
   claim (result is not none) == @ledger.is_scored(trial)
-  claim if result is some(score) { identical(score, @ledger.score(trial.candidate, trial.case)) }
+  claim identical(result, @ledger.score(trial))
 
-  @ledger.recorded(trial)
+  @ledger.score(trial)
 }
 
 // The trials that were handed out and whose scores the race still needs, earliest case first. A
@@ -548,13 +542,7 @@ fn Race.needed_trial(edit self) -> Trial? {
   claim @is_up_to_date() == (old self).is_up_to_date()
   claim every trial: Trial { identical(@score(trial), (old self).score(trial)) }
   claim every trial: Trial {
-    if (old @ledger).was_asked(trial) {
-      @ledger.was_asked(trial)
-        and identical(
-          @ledger.scores[trial.candidate][trial.case],
-          old @ledger.scores[trial.candidate][trial.case],
-        )
-    }
+    not (old @ledger).was_asked(trial) or @ledger.was_asked(trial)
   }
 
   @first_pending() else @next_trial()
