@@ -1,7 +1,8 @@
 // The result of a race, or of a race so far.
 
 import error
-import ./decision { Decision, Evidence }
+import ./decision { Decision, Evidence, Verdict }
+import ./truths
 
 // Only :decided means that all of the winners are known.
 pub type State = running | decided | out_of_trials | out_of_cases
@@ -152,4 +153,77 @@ fn rounded(number: F64, rounding: Rounding) -> Text {
   if rounding == :down and units / scale > number { units -= 1.0 }
   if rounding == :up and units / scale < number { units += 1.0 }
   (units / scale).to_fixed(places)
+}
+
+// The claims of `Race.outcome` are written in terms of these definitions.
+
+internal spec fn Outcome.lists_each_candidate_once(self) -> Bool {
+  every candidate in 0..@names.size {
+    @winners.count(made => made.candidate == candidate)
+        + @losers.count(made => made.candidate == candidate)
+        + @withdrawn.count(other => other == candidate)
+        + @unresolved.count(other => other == candidate)
+      == 1
+  }
+}
+
+// Printing it can't panic for want of a name.
+internal spec fn Outcome.has_every_name(self) -> Bool {
+  (every made in @winners + @losers { made.candidate < @names.size })
+    and (every candidate in @withdrawn + @unresolved { candidate < @names.size })
+    and every made in @losers {
+      every winner in made.earlier_winners { winner < @names.size }
+    }
+}
+
+// It's decided exactly if nobody is unresolved, and then each winning place is filled.
+internal spec fn Outcome.keeps_to_places(self, places: Int) -> Bool {
+  (@state == :decided) == @unresolved.is_empty()
+    and @winners.size <= places
+    and if @state == :decided { @winners.size == places }
+}
+
+// Each decision names the rivals that it needed, and a loser still has those without the withdrawn.
+internal spec fn Outcome.justifies_decisions(self, places: Int) -> Bool {
+  (every made in @winners { made.verdict == :won and made.is_supported(@names.size) })
+    and every made in @losers {
+      made.verdict == :lost
+        and made.is_supported(@names.size)
+        and made.accounts_for(places)
+        and made.has_rivals_besides(@withdrawn)
+    }
+}
+
+// It gives a margin exactly if some decision is marked as within one, and is then decided.
+internal spec fn Outcome.keeps_to_margin(self) -> Bool {
+  (@margin is not none) == (any made in @winners + @losers { made.is_within_margin })
+    and (@margin is none or @state == :decided)
+    and every made in @winners + @losers { made.keeps_to(@margin) }
+}
+
+// A loser's earlier winners begin the list of winners, and a winner has none.
+internal spec fn Outcome.names_earlier_winners(self) -> Bool {
+  (every made in @winners { made.earlier_winners.is_empty() }) and every made in @losers {
+    made.earlier_winners.size <= @winners.size
+      and every at, winner in made.earlier_winners { winner == @winners[at].candidate }
+  }
+}
+
+// These could be the true verdicts for those that weren't withdrawn, and no cited bound contradicts
+// them.
+internal spec fn Outcome.bounds_fit(self, truth: [Verdict], places: Int) -> Bool {
+  truths.is_possible(truth, @names.size, places)
+    and truths.leaves_out(truth, @withdrawn)
+    and truths.cite_only_truths(@winners, truth, @withdrawn)
+    and truths.cite_only_truths(@losers, truth, @withdrawn)
+}
+
+// Each winner and loser is a true one, unless it's marked as within the margin.
+internal spec fn Outcome.verdicts_fit(self, truth: [Verdict]) -> Bool {
+  (every made in @winners {
+    made.is_within_margin or truth.get(made.candidate) == Verdict.won
+  })
+    and every made in @losers {
+      made.is_within_margin or truth.get(made.candidate) == Verdict.lost
+    }
 }

@@ -421,80 +421,26 @@ pub fn Race.state(self) -> State {
 pub fn Race.outcome(self) -> Outcome {
   claim never panics
   claim terminates
-  claim every candidate in 0..@names.size {
-    result.winners.count(made => made.candidate == candidate)
-        + result.losers.count(made => made.candidate == candidate)
-        + result.withdrawn.count(other => other == candidate)
-        + result.unresolved.count(other => other == candidate)
-      == 1
-  }
+  claim @is_shown_by(result) and @has_gap_shown_by(result)
+  claim result.trials <= @rules.budget.trials
 
-  claim every made in result.winners { made.verdict == :won and made.is_supported(@names.size) }
-  claim every made in result.losers { made.verdict == :lost and made.is_supported(@names.size) }
-  claim every made in result.losers { made.accounts_for(@rules.winners) }
-  claim every made in result.losers { made.has_rivals_besides(result.withdrawn) }
-  claim every made in result.losers {
-    made.earlier_winners.size <= result.winners.size
-      and every at, winner in made.earlier_winners { winner == result.winners[at].candidate }
-  } by {
+  // It accounts for every candidate and every place.
+  claim result.lists_each_candidate_once() and result.has_every_name()
+  claim result.keeps_to_places(@rules.winners)
+
+  // Each decision is justified, by bounds that come from the reported scores.
+  claim result.justifies_decisions(@rules.winners) and result.keeps_to_margin()
+  claim @has_scores_behind(result.winners + result.losers)
+  claim result.names_earlier_winners() by {
     // Without this, the proof is only found on some runs.
     standings.earlier_winners_come_first(@standings)
   }
 
-  claim every made in result.winners { made.earlier_winners.is_empty() }
-  claim (result.state == :decided) == result.unresolved.is_empty()
-  claim if result.state == :decided { result.winners.size == @rules.winners }
-  claim result.winners.size <= @rules.winners
-  claim result.trials == @ledger.spent and result.trials <= @rules.budget.trials
-  claim every made in result.winners + result.losers {
-    every item in made.evidence {
-      both_completed(@ledger, item.ahead, item.behind, item.lead.cases)
-        and is_from_scores(item.lead, item.ahead, item.behind, @ledger, @rules, @names.size)
-    }
-  }
-
-  // Printing it can't panic for want of a name.
-  claim every made in result.winners + result.losers { made.candidate < @names.size }
-  claim every candidate in result.withdrawn + result.unresolved { candidate < @names.size }
-  claim every made in result.losers {
-    every winner in made.earlier_winners { winner < @names.size }
-  }
-
-  claim result.names == @names
-    and result.state == @state()
-    and result.withdrawn == @standings.withdrawn
-  claim identical(result.winners, @standings.decisions.filter(made => made.verdict == :won))
-  claim identical(result.losers, @standings.decisions.filter(made => made.verdict == :lost))
-
-  // Take any true verdicts for those that weren't withdrawn. If no cited bound contradicts them,
-  // then neither does a decision that isn't marked as within the margin.
+  // If those bounds are true, so are the exact decisions.
   claim every truth: [Verdict] {
-    if truths.is_possible(truth, @names.size, @rules.winners)
-        and truths.leaves_out(truth, result.withdrawn)
-        and truths.cite_only_truths(result.winners, truth, result.withdrawn)
-        and truths.cite_only_truths(result.losers, truth, result.withdrawn) {
-      (every made in result.winners { made.is_within_margin or truth[made.candidate] == :won })
-        and every made in result.losers { made.is_within_margin or truth[made.candidate] == :lost }
-    }
+    if result.bounds_fit(truth, @rules.winners) { result.verdicts_fit(truth) }
   } by {
     standings.true_bounds_make_right_decisions(@standings, truth)
-  }
-
-  claim identical(result.margin, @standings.settled_by)
-  claim result.margin is none or result.state == :decided
-  claim (result.margin is not none)
-    == any made in result.winners + result.losers { made.is_within_margin }
-  claim every made in result.winners + result.losers { made.keeps_to(result.margin) }
-  claim if result.gap is some(gap) {
-    0.0 < gap < span_of(@rules).abs()
-      and result.state != :decided
-      and @standings.could_lead(result.leaders)
-      and result.leaders == @leaders()
-      and identical(gap, @standings.gap(@leaders(), @leads))
-  } else {
-    result.leaders.is_empty()
-      and (result.state == :decided
-        or not @standings.gap(@leaders(), @leads) < span_of(@rules).abs())
   }
 
   prove @standings.decisions.filter(made => made.verdict == :won).size
@@ -588,8 +534,8 @@ fn Race.compare_next_case(edit self) -> Bool {
   true
 }
 
-// The order is a rule. If the margin came first, it could settle for a near winner where the bounds
-// show an exact one, and its gap could count candidates that are due to lose.
+// The order is a rule. If the margin came first, it could mark a decision that the bounds make
+// exactly, and its gap could count candidates that are due to lose.
 fn Race.make_decisions(edit self) {
   claim never panics except [Race.decide_exactly]
   claim terminates
@@ -628,6 +574,8 @@ fn Race.try_margin(edit self) {
   if @rules.margin > 0.0 { @standings.settle_within(@rules.margin, @leaders(), @leads) }
 }
 
+// The claims are written in terms of these definitions.
+
 // The bounds have taken in every case that all the survivors have completed. A new race is up to
 // date, and each public method leaves it so.
 spec fn Race.is_up_to_date(self) -> Bool {
@@ -649,6 +597,42 @@ spec fn Race.has_only_advanced(self, before: Race) -> Bool {
     and (identical(@standings.settled_by, earlier.settled_by)
       or (@rules.margin > 0.0 and identical(@standings.settled_by, some(@rules.margin))))
     and if earlier.survivors().is_empty() { identical(@standings, earlier) }
+}
+
+// The outcome has the race's own names, state, count of trials and standings.
+spec fn Race.is_shown_by(self, shown: Outcome) -> Bool {
+  shown.names == @names
+    and shown.state == @state()
+    and shown.trials == @ledger.spent
+    and identical(shown.winners, @standings.decisions.filter(made => made.verdict == :won))
+    and identical(shown.losers, @standings.decisions.filter(made => made.verdict == :lost))
+    and shown.withdrawn == @standings.withdrawn
+    and identical(shown.margin, @standings.settled_by)
+}
+
+// The outcome has the leaders and their gap, unless the race is decided or that's the whole range.
+spec fn Race.has_gap_shown_by(self, shown: Outcome) -> Bool {
+  gap = @standings.gap(@leaders(), @leads)
+  width = span_of(@rules).abs()
+  if shown.gap is some(given) {
+    identical(given, gap)
+      and 0.0 < given < width
+      and shown.state != :decided
+      and shown.leaders == @leaders()
+      and @standings.could_lead(shown.leaders)
+  } else {
+    shown.leaders.is_empty() and (shown.state == :decided or not gap < width)
+  }
+}
+
+// Each bound that these decisions cite is worked out from cases that both candidates completed.
+spec fn Race.has_scores_behind(self, decisions: [Decision]) -> Bool {
+  every made in decisions {
+    every item in made.evidence {
+      both_completed(@ledger, item.ahead, item.behind, item.lead.cases)
+        and is_from_scores(item.lead, item.ahead, item.behind, @ledger, @rules, @names.size)
+    }
+  }
 }
 
 spec fn both_completed(trials: ledger.Ledger, a: Size, b: Size, cases: Int) -> Bool {
