@@ -425,8 +425,8 @@ pub fn Race.outcome(self) -> Outcome {
   claim result.trials <= @rules.budget.trials
 
   // It accounts for every candidate and every place.
-  claim result.lists_each_candidate_once() and result.has_every_name()
-  claim result.keeps_to_places(@rules.winners)
+  claim result.lists_each_candidate_once() by { standings.everyone_is_listed_once(@standings) }
+  claim result.has_every_name() and result.keeps_to_places(@rules.winners)
 
   // Each decision is justified, by bounds that come from the reported scores.
   claim result.justifies_decisions(@rules.winners) and result.keeps_to_margin()

@@ -92,9 +92,12 @@ pub fn Standings.survivors(self) -> List<Size> {
 
   var survivors = List<Size>()
   for candidate, status in @statuses {
+    invariant survivors.size == tally(@statuses[..candidate], :racing)
+
     if status == :racing { survivors.push(candidate) }
   }
 
+  proof tallies_add_up(@statuses)
   survivors
 }
 

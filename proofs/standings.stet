@@ -79,6 +79,38 @@ pub proof fn true_bounds_make_right_decisions(standings: Standings, truth: [Verd
   claim are_right(standings.decisions, truth)
 }
 
+proof fn tallies_add_up(statuses: [Status]) {
+  claim tally(statuses, :racing)
+      + tally(statuses, :won)
+      + tally(statuses, :lost)
+      + tally(statuses, :withdrawn)
+    == statuses.size
+
+  decreases statuses.size
+
+  if statuses.size > 0 { tallies_add_up(statuses[..statuses.size - 1]) }
+}
+
+// Splitting the decisions into winners and losers loses none of them, and repeats none.
+pub proof fn everyone_is_listed_once(standings: Standings) {
+  spec winners = standings.decisions.filter(made => made.verdict == :won)
+  spec losers = standings.decisions.filter(made => made.verdict == :lost)
+
+  claim every candidate in 0..standings.statuses.size {
+    winners.count(made => made.candidate == candidate)
+        + losers.count(made => made.candidate == candidate)
+        + standings.withdrawn.count(other => other == candidate)
+        + standings.survivors().count(other => other == candidate)
+      == 1
+  } by {
+    prove winners.count(made => made.candidate == candidate)
+        + losers.count(made => made.candidate == candidate)
+      == standings.decisions.count(made => made.candidate == candidate)
+    prove standings.survivors().count(other => other == candidate)
+      == Int(standings.statuses[candidate] == :racing)
+  }
+}
+
 // Decisions are only added at the end, so the winners before any of them begin the whole list.
 pub proof fn earlier_winners_come_first(standings: Standings) {
   spec decisions = standings.decisions
@@ -199,6 +231,7 @@ proof fn mistakes_come_in_pairs(statuses: [Status], truth: [Verdict]) {
   spec has_wrong_loser = any i in 0..truth.size { statuses[i] == :lost and truth[i] == :won }
 
   require statuses.size == truth.size, every status in statuses { status != :racing }
+  require every i, status in statuses { status != :withdrawn or truth[i] == :lost }
 
   claim tally(statuses, :won) + tally(statuses, :lost) + tally(statuses, :withdrawn)
     == statuses.size

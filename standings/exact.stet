@@ -62,6 +62,9 @@ fn Standings.try_to_decide(
   claim identical(@settled_by, old @settled_by) and @margin_decided_all_or_none()
   claim is_start_of(old @decisions, @decisions) and cite_from(old @decisions.size, @decisions, lead)
   claim @withdrawn == old @withdrawn and name_none_of(@withdrawn, old @decisions.size, @decisions)
+  claim if @decisions.size == old @decisions.size {
+    identical(self, old self) and not @is_due(candidate, verdict, lead)
+  }
 
   if @statuses[candidate] != :racing or not @has_room(verdict) { return }
   rivals_needed = @open_places(opposite(verdict))
