@@ -97,7 +97,6 @@ pub fn Standings.survivors(self) -> List<Size> {
     if status == :racing { survivors.push(candidate) }
   }
 
-  proof tallies_add_up(@statuses)
   survivors
 }
 

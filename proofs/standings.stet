@@ -79,18 +79,6 @@ pub proof fn true_bounds_make_right_decisions(standings: Standings, truth: [Verd
   claim are_right(standings.decisions, truth)
 }
 
-proof fn tallies_add_up(statuses: [Status]) {
-  claim tally(statuses, :racing)
-      + tally(statuses, :won)
-      + tally(statuses, :lost)
-      + tally(statuses, :withdrawn)
-    == statuses.size
-
-  decreases statuses.size
-
-  if statuses.size > 0 { tallies_add_up(statuses[..statuses.size - 1]) }
-}
-
 // Splitting the decisions into winners and losers loses none of them, and repeats none.
 pub proof fn everyone_is_listed_once(standings: Standings) {
   spec winners = standings.decisions.filter(made => made.verdict == :won)
@@ -103,9 +91,6 @@ pub proof fn everyone_is_listed_once(standings: Standings) {
         + standings.survivors().count(other => other == candidate)
       == 1
   } by {
-    prove winners.count(made => made.candidate == candidate)
-        + losers.count(made => made.candidate == candidate)
-      == standings.decisions.count(made => made.candidate == candidate)
     prove standings.survivors().count(other => other == candidate)
       == Int(standings.statuses[candidate] == :racing)
   }

@@ -42,6 +42,8 @@ fn Standings.sweep(edit self, verdict: Verdict, lead: pure fn(Size, Size) -> Lea
 
   for candidate in 0..@statuses.size {
     invariant cite_from(old @decisions.size, @decisions, lead)
+
+    // If it has decided nobody so far, that's because nobody so far was due.
     invariant if @decisions.size == old @decisions.size {
       identical(self, old self)
         and every earlier in 0..candidate { not @is_due(earlier, verdict, lead) }

@@ -27,7 +27,6 @@ pub fn Standings.settle_within(edit self, margin: F64, leaders: [Size], leads: L
   if leaders.is_empty() or not @gap(leaders, leads) <= margin { return }
   losers = @survivors_besides(leaders)
   for at, loser in losers {
-    invariant is_start_of(old @decisions, @decisions)
     invariant identical(@settled_by, if at == 0 { none } else { some(margin) })
     invariant every candidate, status in old @statuses {
       @statuses[candidate] == if losers[..at].has(candidate) { Status.lost } else { status }

@@ -113,6 +113,8 @@ fn Standings.loser_needing(
   spec after = @withdrawn + (group + [candidate])
   for at, made in @decisions {
     invariant rivals_left.size == @decisions.size
+
+    // The losers so far can spare the candidate, and their counts already leave it out.
     invariant every i in 0..at {
       @decisions[i].verdict == :won or @decisions[i].has_rivals_besides(after)
     }
