@@ -83,7 +83,7 @@ test "only the rivals that a loser names count, and starting again then costs on
   expect fresh == [Trial { candidate: 2, case: 15 }]
 }
 
-// This is README.md's example.
+// It starts again by the same calls as README.md's example.
 test "starting again leaves out those that were withdrawn from the first race too" {
   rules = with_trials(180)
   var first = Race.new(names + ["d"], rules)
