@@ -39,6 +39,7 @@ So at 95% confidence, annealing is the fastest, and takes from 0.115 to 5.35 sec
 - A race has a **winning place** for each winner that you ask for, and a **losing place** for each other candidate. The winners aren't ranked among themselves.
 - A candidate is **accepted** when the race decides that it has won, and **dropped** when it decides that it has lost. Its **rivals** are the candidates that the decision compares it with.
 - A **survivor** is a candidate that hasn't won or lost, and that you haven't withdrawn. An outcome lists the survivors as `unresolved`.
+- A **margin** is a difference that's too small to matter to you. If you give one, a near tie can be **settled** for the **leaders**, which are the survivors with the best means so far. Their **gap** is the least margin that would do that.
 
 ### Rules and calls
 | Field of `Rules` | What it says | Default |
